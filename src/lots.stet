@@ -1,0 +1,36 @@
+// A town is a grid of lots, with one household on each. A set of lots is one word, with a bit for
+// each lot, since the searches compare millions of them.
+
+pub const max_side = 8
+
+// Lots are numbered down each column. Towns are never taller than they are wide, so a search that
+// goes in this order keeps its unfinished edge short.
+pub type Lot = Int where 0 <= it < 64
+pub type Lots = u64
+
+pub fn at(column: Int, row: Int) -> Lot {
+  require 0 <= column < max_side and 0 <= row < max_side
+
+  column * max_side + row
+}
+
+pub fn column_of(lot: Lot) -> Int { lot / max_side }
+pub fn row_of(lot: Lot) -> Int { lot % max_side }
+
+pub fn only(lot: Lot) -> Lots { u64(1) << lot }
+pub fn has(set: Lots, lot: Lot) -> Bool { (set & only(lot)) != 0 }
+pub fn without(set: Lots, removed: Lots) -> Lots { set & ~removed }
+pub fn is_within(inner: Lots, outer: Lots) -> Bool { without(inner, outer) == 0 }
+
+pub fn list(set: Lots) -> List<Lot> {
+  var members = List<Lot>()
+  for lot in 0..64 {
+    if has(set, lot) { members.push(lot) }
+  }
+
+  members
+}
+
+expect list(only(at(0, 0)) | only(at(1, 2)) | only(at(7, 7))) == [0, 10, 63]
+expect (column_of(10), row_of(10)) == (1, 2)
+expect is_within(0b0100, 0b0110) and not is_within(0b1100, 0b0110)

@@ -1,0 +1,43 @@
+// How many districts a town has, how large they are, and what follows from that.
+import ./election { most_of }
+import ./lots { Lots, max_side }
+
+// With fewer than three districts, or three households in each, the smaller party can never win.
+pub type Side = Int where 3 <= it <= max_side
+
+pub data Shape { districts: Side, district_size: Side }
+
+pub fn Shape.width(self) -> Side { max(@districts, @district_size) }
+pub fn Shape.height(self) -> Side { min(@districts, @district_size) }
+pub fn Shape.household_count(self) -> Size { @districts * @district_size }
+pub fn Shape.seats_to_win(self) -> Size { most_of(@districts) }
+pub fn Shape.votes_to_win(self) -> Size { most_of(@district_size) }
+
+pub fn Shape.all_lots(self) -> Lots {
+  var town: Lots = 0
+  for lot in 0..64 {
+    if lots.column_of(lot) < @width() and lots.row_of(lot) < @height() { town |= lots.only(lot) }
+  }
+
+  town
+}
+
+// The fewest households with which a party can win most of the districts.
+pub fn Shape.fewest_to_win(self) -> Size { @seats_to_win() * @votes_to_win() }
+
+// How many households the smaller party gets, or none if it can't win a town of this shape. Where
+// there's room it has one to spare, so that the solver has to work out which one isn't needed.
+pub fn Shape.minority_size(self) -> Size? {
+  claim (result is none) == (2 * @fewest_to_win() >= @household_count())
+  claim if result is some(size) { @fewest_to_win() <= size and 2 * size < @household_count() }
+
+  largest_minority = (@household_count() - 1) / 2
+  if @fewest_to_win() > largest_minority { return none }
+  min(@fewest_to_win() + 1, largest_minority)
+}
+
+expect Shape { districts: 3, district_size: 5 }.all_lots() == 0x07_07_07_07_07
+expect Shape { districts: 8, district_size: 8 }.all_lots() == u64.max_value()
+expect Shape { districts: 5, district_size: 5 }.minority_size() == 10
+expect Shape { districts: 3, district_size: 3 }.minority_size() == 4
+expect Shape { districts: 3, district_size: 4 }.minority_size() is none
