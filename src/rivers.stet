@@ -1,0 +1,88 @@
+// Rivers run along the borders between lots, so they take no household's place.
+import random { Rng }
+import ./lots { Lot }
+import ./shape { Shape }
+
+// There's a main river, and then a tributary on each side of it.
+pub type RiverCount = Int where 0 <= it <= 3
+
+const stretches_per_bridge = 3
+
+// The corner at (x, y) is at the top left of the lot in column x and row y.
+pub data Corner { x: Int, y: Int }
+
+// A piece of river that is one lot long.
+pub data Stretch { from: Corner, to: Corner, has_bridge: Bool }
+
+// The stretches are in order, going downstream.
+pub type River = List<Stretch>
+
+type Flow = south | east | west
+
+fn Corner.touches(self, lot: Lot) -> Bool {
+  column = lots.column_of(lot)
+  row = lots.row_of(lot)
+  column <= @x <= column + 1 and row <= @y <= row + 1
+}
+
+pub fn Stretch.runs_beside(self, lot: Lot) -> Bool { @from.touches(lot) and @to.touches(lot) }
+
+fn Flow.corner(self, shape: Shape, downstream: Int, across: Int) -> Corner {
+  match self {
+    :south => Corner { x: across, y: downstream }
+    :east => Corner { x: downstream, y: across }
+    :west => Corner { x: shape.width() - downstream, y: across }
+  }
+}
+
+// Returns a course from one edge of the town to the opposite one, which never runs along an edge.
+fn meander(shape: Shape, flow: Flow, edit rng: Rng) -> List<Corner> {
+  length = if flow is :south { shape.height() } else { shape.width() }
+  breadth = if flow is :south { shape.width() } else { shape.height() }
+  var across = rng.between(breadth / 2, (breadth + 1) / 2)
+  var course: List<Corner> = [flow.corner(shape, 0, across)]
+  for downstream in 1..=length {
+    course.push(flow.corner(shape, downstream, across))
+    bend = rng.between(-1, 1)
+    if bend != 0 and downstream < length and 0 < across + bend < breadth {
+      across += bend
+      course.push(flow.corner(shape, downstream, across))
+    }
+  }
+
+  course
+}
+
+// Each run of stretches gets one bridge, which spreads them out and gives every river at least one.
+fn with_bridges(course: [Corner], edit rng: Rng) -> River {
+  var river = List<Stretch>()
+  for at in 1..course.size {
+    river.push(Stretch { from: course[at - 1], to: course[at], has_bridge: false })
+  }
+
+  runs = max(river.size / stretches_per_bridge, 1)
+  for run in 0..runs {
+    at = rng.between(run * river.size / runs, (run + 1) * river.size / runs - 1)
+    river[at].has_bridge = true
+  }
+
+  river
+}
+
+pub fn generate(shape: Shape, count: RiverCount, edit rng: Rng) -> List<River> {
+  if count == 0 { return [] }
+  main_course = meander(shape, :south, edit rng)
+  var rivers: List<River> = [with_bridges(main_course, edit rng)]
+
+  // The first tributary comes from the side that has more room.
+  is_west_wider = 2 * main_course.sum(corner => corner.x) > shape.width() * main_course.size
+  flows: [Flow; 2] = if is_west_wider { [:east, :west] } else { [:west, :east] }
+  for flow in flows[..count - 1] {
+    course = meander(shape, flow, edit rng)
+    mouth = course.find_where(corner => main_course.has(corner))
+      else panic("a course across the town has to meet one down it")
+    rivers.push(with_bridges(course[..mouth + 1], edit rng))
+  }
+
+  rivers
+}

@@ -1,0 +1,28 @@
+import random
+
+test "rivers run unbroken between lots, and each has a bridge" (
+  shape: Shape,
+  count: RiverCount,
+  seed: u32,
+) {
+  var rng = random.new(seed)
+  rivers = generate(shape, count, edit rng)
+  expect rivers.size == count
+  for river in rivers {
+    expect river.any(stretch => stretch.has_bridge)
+    for at, stretch in river {
+      expect lots.list(shape.all_lots()).count(lot => stretch.runs_beside(lot)) == 2
+      if at > 0 { expect stretch.from == river[at - 1].to }
+    }
+  }
+}
+
+test "the main river crosses the town, and the others flow into it" (shape: Shape, seed: u32) {
+  var rng = random.new(seed)
+  rivers = generate(shape, 3, edit rng)
+  expect rivers[0][0].from.y == 0 and rivers[0].last()?.to.y == shape.height()
+  expect [rivers[1][0].from.x, rivers[2][0].from.x].sorted() == [0, shape.width()]
+  for tributary in rivers[1..] {
+    expect rivers[0].any(stretch => tributary.last()?.to == stretch.to)
+  }
+}
