@@ -22,6 +22,8 @@ pub fn has(set: Lots, lot: Lot) -> Bool { (set & only(lot)) != 0 }
 pub fn without(set: Lots, removed: Lots) -> Lots { set & ~removed }
 pub fn is_within(inner: Lots, outer: Lots) -> Bool { without(inner, outer) == 0 }
 
+pub fn first(set: Lots) -> Lot? { Lot.of(set.trailing_zeros()) }
+
 pub fn list(set: Lots) -> List<Lot> {
   var members = List<Lot>()
   for lot in 0..64 {
@@ -34,3 +36,4 @@ pub fn list(set: Lots) -> List<Lot> {
 expect list(only(at(0, 0)) | only(at(1, 2)) | only(at(7, 7))) == [0, 10, 63]
 expect (column_of(10), row_of(10)) == (1, 2)
 expect is_within(0b0100, 0b0110) and not is_within(0b1100, 0b0110)
+expect first(0b1100) == 2 and first(0) is none

@@ -51,3 +51,23 @@ pub fn subsets(homes: [Home], size: Int) -> List<List<Home>> {
 
   found
 }
+
+// Returns every way to cut `homes` into connected districts of the town's size.
+pub fn divisions(town: Town, homes: [Home]) -> List<List<List<Home>>> {
+  if homes.is_empty() { return [[]] }
+  var found = List<List<List<Home>>>()
+  for others in subsets(homes[1..], town.shape.district_size - 1) {
+    district: List<Home> = [homes[0]] + others
+    if not is_connected(town, district) { continue }
+    for rest in divisions(town, homes.filter(home => not district.has(home))) {
+      found.push([district] + rest)
+    }
+  }
+
+  found
+}
+
+pub fn wins_most(voters: [Home], division: [List<Home>]) -> Bool {
+  won = division.count(district => 2 * district.count(home => voters.has(home)) > district.size)
+  2 * won > division.size
+}
