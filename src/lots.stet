@@ -33,7 +33,16 @@ pub fn list(set: Lots) -> List<Lot> {
   members
 }
 
+// The length of an area's outline, which is least when the area is compact.
+pub fn perimeter(area: Lots) -> Int {
+  bottom_row: Lots = 0x80_80_80_80_80_80_80_80
+  above_another = without(area & (area >> 1), bottom_row)
+  left_of_another = area & (area >> max_side)
+  4 * area.count_ones() - 2 * (above_another.count_ones() + left_of_another.count_ones())
+}
+
 expect list(only(at(0, 0)) | only(at(1, 2)) | only(at(7, 7))) == [0, 10, 63]
 expect (column_of(10), row_of(10)) == (1, 2)
 expect is_within(0b0100, 0b0110) and not is_within(0b1100, 0b0110)
 expect first(0b1100) == 2 and first(0) is none
+expect [0x0303, 0x0f, 0x0180].map(area => perimeter(u64(area))) == [8, 10, 8]

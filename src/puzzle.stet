@@ -1,0 +1,37 @@
+// A finished puzzle. `Puzzle.of` is the only way to get one, so nothing here depends on how the
+// households were chosen.
+import ./election { Households }
+import ./lots
+import ./search { Catalog, Division }
+import ./town { Town }
+
+// A large town has millions of divisions that Gold wins, so the key picks from the first ones.
+const opposites_compared = 20_000
+
+pub type Puzzle {
+  pub readonly town: Town,
+  pub readonly households: Households,
+  pub readonly answer: Division,
+  pub readonly opposite: Division,
+}
+
+// Lower is fairer: first by how far Purple's share of the districts is from its share of the
+// households, and then by how far the districts sprawl.
+fn unfairness(town: Town, households: Households, division: Division) -> (Int, Int) {
+  represented = households.seats(:purple, division) * town.shape.district_size
+  gap = represented - households.votes(:purple, town.shape.all_lots())
+  (gap.abs(), division.sum(lots.perimeter))
+}
+
+// Returns none unless Purple is the smaller party and wins just one division, and Gold wins
+// another.
+pub fn Puzzle.of(catalog: Catalog, households: Households) -> Puzzle? {
+  town = catalog.town
+  all_lots = town.shape.all_lots()
+  if (households.purple | households.gold) != all_lots { return none }
+  if households.winner(all_lots) != :gold { return none }
+  [answer] = catalog.divisions_won_by(:purple, households, 2) else return none
+  opposites = catalog.divisions_won_by(:gold, households, opposites_compared)
+  opposite = try opposites.min_by(division => unfairness(town, households, division))
+  Puzzle { town, households, answer, opposite }
+}
