@@ -1,9 +1,10 @@
 // How many districts a town has, how large they are, and what follows from that.
 import ./election { most_of }
-import ./lots { Lots, max_side }
+import ./lots { Lots }
 
 // With fewer than three districts, or three households in each, the smaller party can never win.
-pub type Side = Int where 3 <= it <= max_side
+// Above seven the map is no longer small, and ruling out every other division gets slow.
+pub type Side = Int where 3 <= it <= 7
 
 pub data Shape { districts: Side, district_size: Side }
 
@@ -37,7 +38,7 @@ pub fn Shape.minority_size(self) -> Size? {
 }
 
 expect Shape { districts: 3, district_size: 5 }.all_lots() == 0x07_07_07_07_07
-expect Shape { districts: 8, district_size: 8 }.all_lots() == u64.max_value()
+expect Shape { districts: 7, district_size: 7 }.all_lots() == 0x7f_7f_7f_7f_7f_7f_7f
 expect Shape { districts: 5, district_size: 5 }.minority_size() == 10
 expect Shape { districts: 3, district_size: 3 }.minority_size() == 4
 expect Shape { districts: 3, district_size: 4 }.minority_size() is none

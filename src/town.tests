@@ -12,7 +12,7 @@ test "a river parts two lots unless it has a bridge there" {
 }
 
 test "the bottom of a column isn't joined to the top of the next" {
-  town = Town { shape: Shape { districts: 8, district_size: 8 }, rivers: [] }
+  town = Town { shape: Shape { districts: 7, district_size: 7 }, rivers: [] }
   expect not town.joins(lots.at(0, 7), lots.at(1, 0))
 }
 

@@ -1,0 +1,29 @@
+import ./model
+
+test "by the model, a puzzle has one answer and a true opposite" {
+  (districts, district_size) = each((3, 3), (3, 5), (5, 3), (6, 3), (3, 6), (5, 4))
+  shape = Shape { districts, district_size }
+  made = make(Recipe { shape, rivers: each(0..4), seed: each(1, 2) })
+  purple = model.homes_in(made.households.purple)
+  gold = model.homes_in(made.households.gold)
+  homes = model.all_homes(made.town)
+  expect purple.size < gold.size and Set.of(purple + gold) == Set.of(homes)
+
+  divisions = model.divisions(made.town, homes)
+  wins = divisions.filter(division => model.wins_most(purple, division))
+  expect wins == [made.answer.map(model.homes_in)]
+
+  opposite = made.opposite.map(model.homes_in)
+  expect divisions.has(opposite) and model.wins_most(gold, opposite)
+}
+
+test "any seed makes a puzzle, and the same one each time" (count: RiverCount, seed: u64) {
+  recipe = Recipe { shape: Shape { districts: 5, district_size: 4 }, rivers: count, seed }
+  expect make(recipe) == make(recipe)
+}
+
+test "a shape that takes half the households to win is refused" {
+  (districts, district_size) = each((3, 4), (4, 3), (4, 4), (4, 6), (6, 4))
+  shape = Shape { districts, district_size }
+  expect make(Recipe { shape, rivers: 1, seed: 1 }) fails :minority_cannot_win
+}
