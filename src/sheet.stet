@@ -1,0 +1,51 @@
+// The page that the class gets.
+import markup
+import ./drawing { Frame, Point }
+import ./election { Party }
+import ./puzzle { Puzzle }
+import ./town { Town }
+
+fn rules(town: Town) -> List<Text> {
+  var lines: List<Text> = [
+    "Every household goes in exactly one district.",
+    "A district is one piece: its squares join along their sides, not just at corners.",
+  ]
+  if not town.rivers.is_empty() { lines.push("A district can cross a river only at a bridge.") }
+  lines.push("The party with more households in a district wins it. A tie counts for neither.")
+  lines
+}
+
+fn legend(puzzle: Puzzle, party: Party, at: Point) -> Html {
+  count = puzzle.households.votes(party, puzzle.town.shape.all_lots())
+  """
+    {drawing.house(party, at)}
+    <text x="{at.x + 38}" y="{at.y + 8}" font-size="19">{party.title}: {count} households</text>
+    """
+}
+
+// `caption` says how to make this puzzle again.
+pub fn draw(puzzle: Puzzle, caption: Str) -> Text {
+  shape = puzzle.town.shape
+  var bullets = List<Html>()
+  for at, rule in rules(puzzle.town) {
+    bullets.push("<text x='60' y='{192 + 24 * at}'>• {rule}</text>\n")
+  }
+
+  frame = Frame { x: 60, y: 290, width: 730, height: 620 }
+  body: Html = """
+    <text x="555" y="85" font-size="15">Name</text><path d="M602 87H790" stroke="#2b2b33"/>
+    <g font-size="20" font-weight="bold" fill="#63339c">
+    <text x="60" y="128">Cut the town into {shape.districts} districts of {shape.district_size} households,</text>
+    <text x="60" y="155">so that Purple, the smaller party, wins at least {shape.seats_to_win()} of them.</text>
+    </g>
+    {bullets}
+    {drawing.map(puzzle.town, puzzle.households, frame, "")}
+    {legend(puzzle, :purple, Point { x: 180, y: 955 })}
+    {legend(puzzle, :gold, Point { x: 480, y: 955 })}
+    <g text-anchor="middle">
+    <text x="425" y="1018" font-style="italic">There is exactly one way. Once you find it, ask: is it fair?</text>
+    <text x="425" y="1052" font-size="12" fill="#666">{caption}</text>
+    </g>
+    """
+  drawing.page("Draw the Voting Districts", 850, 1100, body)
+}
