@@ -1,6 +1,7 @@
 // The command: makes one puzzle, and saves its pages.
 import cli
 import io
+import ./key
 import ./maker { Recipe }
 import ./puzzle { Puzzle }
 import ./rivers { RiverCount }
@@ -11,7 +12,7 @@ import ./sheet
 const fresh_seeds = 1_000_000
 
 // Makes a puzzle in which a town is cut into districts so that the smaller party wins most of them,
-// and saves it as SVG.
+// and saves its sheet and its key as SVG.
 data Options {
   districts: Side = 5,     // how many districts the town has
   size: Side = 5,          // how many households each district has
@@ -28,7 +29,12 @@ fn save_pages(folder: Path, recipe: Recipe, puzzle: Puzzle) {
   name = "town-{shape.districts}x{shape.district_size}-r{recipe.rivers}-{seed}"
   caption = "districts --districts {shape.districts} --size {shape.district_size}"
     + " --rivers {recipe.rivers} --seed {seed}"
-  pages = [("{name}-sheet.svg", sheet.draw(puzzle, caption))]
+
+  // The key goes first, so that a failure never leaves a sheet without one.
+  pages = [
+    ("{name}-key.svg", key.draw(puzzle, caption)),
+    ("{name}-sheet.svg", sheet.draw(puzzle, caption)),
+  ]
   io.make_folders(folder)
   for (file_name, svg) in pages {
     path: Path = "{folder}/{file_name}"

@@ -11,7 +11,9 @@ test "it saves the pages of the puzzle that the options name" with scenarios {
     maker.make(Recipe { shape: Shape { districts: 3, district_size: 5 }, rivers: 1, seed: 7 })
   name = "class/town-3x5-r1-7"
   with_tool(() => {
-    expect run_command("{options} --out class") == CommandResult { stdout: "{name}-sheet.svg\n" }
+    expect run_command("{options} --out class")
+      == CommandResult { stdout: "{name}-key.svg\n{name}-sheet.svg\n" }
+    expect read_file("{name}-key.svg") == key.draw(puzzle, "districts {options}")
     expect read_file("{name}-sheet.svg") == sheet.draw(puzzle, "districts {options}")
   })
 }

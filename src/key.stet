@@ -1,0 +1,81 @@
+// The teacher's page: the answer beside a division with the opposite result, each with its counts.
+import markup
+import ./drawing { Frame }
+import ./election { Households, Party }
+import ./lots { Lots }
+import ./patches
+import ./puzzle { Puzzle }
+import ./search { Division }
+
+const panel_width = 460
+const map_top = 190
+const table_bottom = 780
+const row_height = 23
+
+fn result_of(households: Households, division: Division) -> Text {
+  purple = households.seats(:purple, division)
+  gold = households.seats(:gold, division)
+  tied = division.size - purple - gold
+  "Districts won: Purple {purple}, Gold {gold}" + if tied > 0 { ", with {tied} tied" } else { "" }
+}
+
+data Row { cells: List<Text>, fill: Text = "#fff", weight: Text = "normal" }
+
+fn vote_cells(households: Households, name: Str, area: Lots) -> List<Text> {
+  [name, "{households.votes(:purple, area)}", "{households.votes(:gold, area)}"]
+}
+
+fn count_rows(puzzle: Puzzle, division: Division) -> List<Row> {
+  var rows: List<Row> = [Row { cells: ["District", "Purple", "Gold", "Winner"], weight: "bold" }]
+  for index, district in division {
+    winner = puzzle.households.winner(district)
+    var cells = vote_cells(puzzle.households, "{patches.letter(index)}", district)
+    cells.push(winner?.title else "Tie")
+    rows.push(Row { cells, fill: patches.tint(winner) })
+  }
+
+  totals = vote_cells(puzzle.households, "Households", puzzle.town.shape.all_lots())
+  rows.push(Row { cells: totals, weight: "bold" })
+  rows
+}
+
+fn Row.draw(self, top: Int) -> Html {
+  var cells = List<Html>()
+  for column, cell in @cells {
+    cells.push("<text x='{(2 * column + 1) * panel_width / 8}' y='{top + 17}'>{cell}</text>")
+  }
+
+  """
+    <rect y="{top}" width="{panel_width}" height="{row_height - 1}" fill="{@fill}"/>
+    <g class="row" font-size="15" font-weight="{@weight}">{cells}</g>
+
+    """
+}
+
+fn panel(puzzle: Puzzle, heading: Str, division: Division, left: Int) -> Html {
+  rows = count_rows(puzzle, division)
+  table_top = table_bottom - rows.size * row_height
+  counts = List.filled_by(rows.size, at => rows[at].draw(table_top + at * row_height))
+  frame = Frame { x: 0, y: map_top, width: panel_width, height: table_top - map_top - 12 }
+  overlay = patches.draw(puzzle.town, puzzle.households, division)
+  """
+    <g class="panel" transform="translate({left} 0)">
+    {drawing.map(puzzle.town, puzzle.households, frame, overlay)}
+    <g text-anchor="middle">
+    <text x="{panel_width / 2}" y="{map_top - 36}" font-size="21" font-weight="bold">{heading}</text>
+    <text x="{panel_width / 2}" y="{map_top - 12}">{result_of(puzzle.households, division)}</text>
+    {counts}
+    </g></g>
+    """
+}
+
+// `caption` says how to make this puzzle again.
+pub fn draw(puzzle: Puzzle, caption: Str) -> Text {
+  body: Html = """
+    <text x="60" y="113">Nobody moved, and nobody changed their vote. Only the boundaries differ.</text>
+    {panel(puzzle, "The only way that Purple wins", puzzle.answer, 60)}
+    {panel(puzzle, "One way that Gold wins", puzzle.opposite, 580)}
+    <text x="550" y="806" text-anchor="middle" font-size="12" fill="#666">{caption}</text>
+    """
+  drawing.page("Draw the Voting Districts: Key", 1100, 850, body)
+}

@@ -1,0 +1,55 @@
+import ./maker { Recipe }
+import ./model { Home }
+import ./reader { between, numbers }
+import ./shape { Shape }
+
+fn texts(group: Str) -> List<Text> { between(group, "'>", "<") }
+
+fn labeled_homes(labels: Str) -> List<Home> {
+  between(labels, "<text", ">").map(place => {
+    Home { x: numbers(place)[0] / 100, y: numbers(place)[1] / 100 }
+  })
+}
+
+fn expect_panel(panel: Str, puzzle: Puzzle, division: Division) {
+  reader.expect_town(panel, puzzle)
+  labels = between(panel, `class="labels"`, "</g>")
+  expect labels.map(group => labeled_homes(group)) == division.map(model.homes_in)
+
+  voters = model.homes_in(puzzle.households.purple)
+  fills = between(panel, `class="patch" fill="`, `"`)
+  var expected: List<Text> = ["District Purple Gold Winner"], winners = List<Text>()
+  for at, group in labels {
+    letter = "ABCDEFG"[at..at + 1]
+    expect texts(group).all(text => text == letter)
+    purple = labeled_homes(group).count(home => voters.has(home))
+    (winner, fill) = match purple {
+      0 | 1 => ("Gold", "#fff0b8")
+      2 => ("Tie", "#e4e4e4")
+      else => ("Purple", "#cdb4ee")
+    }
+
+    expect fills[at] == fill
+    expected.push("{letter} {purple} {4 - purple} {winner}")
+    winners.push(winner)
+  }
+
+  expected.push("Households 13 15")
+  expect between(panel, `class="row"`, "</g>").map(row => texts(row).join(" ")) == expected
+
+  seats = ["Purple", "Gold", "Tie"].map(name => winners.count(winner => winner == name))
+  shown = numbers(between(panel, "Districts won: Purple", "<")[0])
+  expect shown == if seats[2] == 0 { seats[..2] } else { seats[..] }
+}
+
+test "the key shows both divisions, with the counts of the houses in them" {
+  shape = Shape { districts: 7, district_size: 4 }
+  puzzle = maker.make(Recipe { shape, rivers: each(0..4), seed: each(1, 2, 3) })
+  panels = between(draw(puzzle, ""), `class="panel"`, `class="panel"`)
+  expect panels.size == 2 and panels[0].contains("Purple wins") and panels[1].contains("Gold wins")
+  expect_panel(panels[0], puzzle, puzzle.answer)
+  expect_panel(panels[1], puzzle, puzzle.opposite)
+}
+
+expect result_of(Households { purple: 0x731, gold: 0x8ce }, [0x00f, 0x0f0, 0xf00])
+  == "Districts won: Purple 1, Gold 1, with 1 tied"
