@@ -64,7 +64,8 @@ fn bridge(stretch: Stretch) -> Html {
   at = middle_of(stretch)
   degrees = if stretch.from.x == stretch.to.x { 0 } else { 90 }
   """
-    <g class="bridge" transform="translate({at.x} {at.y}) rotate({degrees})" stroke="#5c3d21">
+    <g class="bridge" transform="translate({at.x} {at.y}) rotate({degrees}) scale(0.85)"
+      stroke="#5c3d21">
     <rect x="-19" y="-22" width="38" height="44" fill="#e6cba3" stroke="none"/>
     <path d="M-12 -22V22M-4 -22V22M4 -22V22M12 -22V22" opacity="0.4"/>
     <path d="M-22 -27L-16 -22H16L22 -27M-22 27L-16 22H16L22 27" fill="none" stroke-width="4"/></g>
@@ -76,8 +77,9 @@ fn water(town: Town) -> Html {
   courses = town.rivers.map(course_of).join("")
   bridges = town.rivers.flat_map(river => river.filter(stretch => stretch.has_bridge)).map(bridge)
   """
-    <path d="{courses}" fill="none" stroke="#2f76a8" stroke-width="17"/>
-    <path class="rivers" d="{courses}" fill="none" stroke="#8ecdf0" stroke-width="13"/>
+    <g fill="none" stroke-linecap="round">
+    <path d="{courses}" stroke="#2f76a8" stroke-width="17"/>
+    <path class="rivers" d="{courses}" stroke="#8ecdf0" stroke-width="13"/></g>
     {bridges}
     """
 }

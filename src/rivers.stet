@@ -69,6 +69,19 @@ fn with_bridges(course: [Corner], edit rng: Rng) -> River {
   river
 }
 
+// Takes the longest of a few courses, since one that's no longer than its bridge blocks nothing.
+fn tributary(shape: Shape, flow: Flow, main_course: [Corner], edit rng: Rng) -> List<Corner> {
+  var longest = List<Corner>()
+  for _ in 0..3 {
+    course = meander(shape, flow, edit rng)
+    mouth = course.find_where(corner => main_course.has(corner))
+      else panic("a course across the town has to meet one down it")
+    if mouth >= longest.size { longest = copy course[..mouth + 1] }
+  }
+
+  longest
+}
+
 pub fn generate(shape: Shape, count: RiverCount, edit rng: Rng) -> List<River> {
   if count == 0 { return [] }
   main_course = meander(shape, :south, edit rng)
@@ -78,10 +91,7 @@ pub fn generate(shape: Shape, count: RiverCount, edit rng: Rng) -> List<River> {
   is_west_wider = 2 * main_course.sum(corner => corner.x) > shape.width() * main_course.size
   flows: [Flow; 2] = if is_west_wider { [:east, :west] } else { [:west, :east] }
   for flow in flows[..count - 1] {
-    course = meander(shape, flow, edit rng)
-    mouth = course.find_where(corner => main_course.has(corner))
-      else panic("a course across the town has to meet one down it")
-    rivers.push(with_bridges(course[..mouth + 1], edit rng))
+    rivers.push(with_bridges(tributary(shape, flow, main_course, edit rng), edit rng))
   }
 
   rivers

@@ -22,7 +22,7 @@ test "the main river crosses the town, and the others flow into it" (shape: Shap
   rivers = generate(shape, 3, edit rng)
   expect rivers[0][0].from.y == 0 and rivers[0].last()?.to.y == shape.height()
   expect [rivers[1][0].from.x, rivers[2][0].from.x].sorted() == [0, shape.width()]
-  for tributary in rivers[1..] {
-    expect rivers[0].any(stretch => tributary.last()?.to == stretch.to)
+  for river in rivers[1..] {
+    expect rivers[0].any(stretch => river.last()?.to == stretch.to)
   }
 }
