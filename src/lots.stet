@@ -22,9 +22,16 @@ pub fn has(set: Lots, lot: Lot) -> Bool { (set & only(lot)) != 0 }
 pub fn without(set: Lots, removed: Lots) -> Lots { set & ~removed }
 pub fn is_within(inner: Lots, outer: Lots) -> Bool { without(inner, outer) == 0 }
 
-pub fn first(set: Lots) -> Lot? { Lot.of(set.trailing_zeros()) }
+pub fn first(set: Lots) -> Lot? {
+  claim (result is none) == (set == 0)
+  claim if result is some(lot) { has(set, lot) and (set & (only(lot) - 1)) == 0 }
+
+  Lot.of(set.trailing_zeros())
+}
 
 pub fn list(set: Lots) -> List<Lot> {
+  claim every lot: Lot { result.has(lot) == has(set, lot) }
+
   var members = List<Lot>()
   for lot in 0..64 {
     if has(set, lot) { members.push(lot) }
@@ -39,6 +46,19 @@ pub fn perimeter(area: Lots) -> Int {
   above_another = without(area & (area >> 1), bottom_row)
   left_of_another = area & (area >> max_side)
   4 * area.count_ones() - 2 * (above_another.count_ones() + left_of_another.count_ones())
+}
+
+pub proof fn adding_is_undone(set: Lots, lot: Lot) {
+  require not has(set, lot)
+  claim has(set | only(lot), lot) and without(set | only(lot), only(lot)) == set
+  claim every larger: Lots {
+    if has(larger, lot) and without(larger, only(lot)) == set { larger == (set | only(lot)) }
+  }
+}
+
+pub proof fn sizes_add(whole: Lots, piece: Lots) {
+  require is_within(piece, whole)
+  claim whole.count_ones() == piece.count_ones() + without(whole, piece).count_ones()
 }
 
 expect list(only(at(0, 0)) | only(at(1, 2)) | only(at(7, 7))) == [0, 10, 63]

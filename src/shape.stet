@@ -1,6 +1,6 @@
 // How many districts a town has, how large they are, and what follows from that.
 import ./election { most_of }
-import ./lots { Lots }
+import ./lots { Lot, Lots }
 
 // With fewer than three districts, or three households in each, the smaller party can never win.
 // Above seven the map is no longer small, and ruling out every other division gets slow.
@@ -15,6 +15,10 @@ pub fn Shape.seats_to_win(self) -> Size { most_of(@districts) }
 pub fn Shape.votes_to_win(self) -> Size { most_of(@district_size) }
 
 pub fn Shape.all_lots(self) -> Lots {
+  claim every lot: Lot {
+    lots.has(result, lot) == (lots.column_of(lot) < @width() and lots.row_of(lot) < @height())
+  }
+
   var town: Lots = 0
   for lot in 0..64 {
     if lots.column_of(lot) < @width() and lots.row_of(lot) < @height() { town |= lots.only(lot) }

@@ -14,6 +14,8 @@ pub fn Town.joins(self, a: Lot, b: Lot) -> Bool {
 }
 
 fn Town.neighbors(self, lot: Lot) -> Lots {
+  claim every other: Lot { lots.has(result, other) == @joins(lot, other) }
+
   var neighbors: Lots = 0
   for other in 0..64 {
     if @joins(lot, other) { neighbors |= lots.only(other) }
@@ -22,22 +24,73 @@ fn Town.neighbors(self, lot: Lot) -> Lots {
   neighbors
 }
 
-// Returns every area that is one of `areas` with one more lot joined to it.
-fn Town.grown(self, areas: Set<Lots>) -> Set<Lots> {
-  var larger = Set<Lots>()
-  for lot in lots.list(@shape.all_lots()) {
-    neighbors = @neighbors(lot)
-    for area in areas {
-      if not lots.has(area, lot) and (area & neighbors) != 0 { larger.add(area | lots.only(lot)) }
-    }
-  }
+// An area is connected if it can be built from `size` of the town's lots, one at a time, with each
+// after the first joined to an earlier one.
+pub spec fn Town.is_connected(self, area: Lots, size: Int) -> Bool {
+  claim if result and size >= 0 { area.count_ones() == size }
+  decreases size
 
-  larger
+  if size <= 0 { return area == 0 }
+  any lot: Lot {
+    lots.has(area, lot)
+      and @can_add(lots.without(area, lots.only(lot)), lot)
+      and @is_connected(lots.without(area, lots.only(lot)), size - 1)
+  }
 }
 
-// Lists each connected area of a district's size once.
+pub spec fn Town.can_add(self, area: Lots, lot: Lot) -> Bool {
+  lots.has(@shape.all_lots(), lot) and (area == 0 or (area & @neighbors(lot)) != 0)
+}
+
+pub spec fn Town.is_district(self, area: Lots) -> Bool { @is_connected(area, @shape.district_size) }
+
+spec fn Town.grows_by(self, smaller: Set<Lots>, lot: Lot, area: Lots) -> Bool {
+  rest = lots.without(area, lots.only(lot))
+  lots.has(area, lot) and @can_add(rest, lot) and smaller.has(rest)
+}
+
+// Adds to `larger` each area that's made by joining `lot` to one of `smaller`.
+fn Town.grow_by(self, smaller: Set<Lots>, lot: Lot, edit larger: Set<Lots>) {
+  claim every area: Lots {
+    larger.has(area) == ((old larger).has(area) or @grows_by(smaller, lot, area))
+  }
+
+  if not lots.has(@shape.all_lots(), lot) { return }
+  neighbors = @neighbors(lot)
+  for rest in smaller {
+    invariant every area: Lots {
+      larger.has(area)
+        == ((old larger).has(area)
+          or @grows_by(smaller, lot, area) and not _rest.has(lots.without(area, lots.only(lot))))
+    }
+
+    if not lots.has(rest, lot) and (rest == 0 or (rest & neighbors) != 0) {
+      proof lots.adding_is_undone(rest, lot)
+      prove @grows_by(smaller, lot, rest | lots.only(lot))
+      larger.add(rest | lots.only(lot))
+    }
+  }
+}
+
+fn Town.connected_areas(self, size: Size) -> Set<Lots> {
+  claim every area: Lots { result.has(area) == @is_connected(area, size) }
+
+  if size == 0 { return Set.of([u64(0)]) }
+  smaller = @connected_areas(size - 1)
+  var areas = Set<Lots>()
+  for lot in 0..64 {
+    invariant every area: Lots {
+      areas.has(area) == any done in 0..lot { @grows_by(smaller, done, area) }
+    }
+
+    @grow_by(smaller, lot, edit areas)
+  }
+
+  areas
+}
+
 pub fn Town.possible_districts(self) -> List<Lots> {
-  var areas = Set.of(lots.list(@shape.all_lots()).map(lot => lots.only(lot)))
-  for _ in 1..@shape.district_size { areas = @grown(areas) }
-  areas.keys()
+  claim every area: Lots { result.has(area) == @is_district(area) }
+
+  @connected_areas(@shape.district_size).keys()
 }
