@@ -1,5 +1,5 @@
 // Who wins a district, and who wins the town.
-import ./lots { Lot, Lots }
+import ./lots { Lots }
 
 // Purple is the smaller party in every puzzle.
 pub table Party | title: Str {
@@ -15,6 +15,8 @@ pub fn Households.of_party(self, party: Party) -> Lots {
     :gold => @gold
   }
 }
+
+pub fn Households.fill(self, area: Lots) -> Bool { lots.is_within(area, @purple | @gold) }
 
 pub fn Households.votes(self, party: Party, area: Lots) -> Int {
   (@of_party(party) & area).count_ones()
@@ -38,6 +40,32 @@ pub fn most_of(total: Size) -> Size {
   claim 2 * result > total and 2 * (result - 1) <= total
 
   total / 2 + 1
+}
+
+pub proof fn votes_add(households: Households, party: Party, area: Lots, district: Lots) {
+  require lots.is_within(district, area)
+  claim households.votes(party, area)
+    == households.votes(party, district) + households.votes(party, lots.without(area, district))
+
+  voters = households.of_party(party)
+  lots.sizes_add(voters & area, voters & district)
+  prove lots.without(voters & area, voters & district) == (voters & lots.without(area, district))
+}
+
+pub proof fn seats_add(households: Households, party: Party, districts: [Lots]) {
+  require districts.size > 0
+  claim households.seats(party, districts)
+    == Int(households.winner(districts[0]) == party) + households.seats(party, districts[1..])
+}
+
+// Half of a district, or less, never wins it.
+pub proof fn winner_has_most(households: Households, party: Party, district: Lots) {
+  require households.fill(district)
+  claim (households.winner(district) == party)
+    == (2 * households.votes(party, district) > district.count_ones())
+
+  lots.sizes_add(district, households.purple & district)
+  prove lots.without(district, households.purple & district) == (households.gold & district)
 }
 
 test "a tied district counts for neither party" {

@@ -5,7 +5,7 @@ import ./election { Households, Party }
 import ./lots { Lots }
 import ./patches
 import ./puzzle { Puzzle }
-import ./search { Division }
+import ./rules { Division }
 
 const panel_width = 460
 const map_top = 190

@@ -3,7 +3,7 @@ import markup
 import ./drawing { center_of }
 import ./election { Households, Party }
 import ./lots { Lot, Lots }
-import ./search { Division }
+import ./rules { Division }
 import ./town { Town }
 
 // How far a patch spreads from the middle of a lot. It narrows to fit between a bridge's rails.

@@ -2,7 +2,8 @@
 // households were chosen.
 import ./election { Households }
 import ./lots
-import ./search { Catalog, Division }
+import ./rules { Division }
+import ./search { Catalog }
 import ./town { Town }
 
 // A large town has millions of divisions that Gold wins, so the key picks from the first ones.

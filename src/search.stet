@@ -1,11 +1,9 @@
 // Finds the divisions of a town in which one party wins most of the districts.
 import ./election { Households, Party }
 import ./lots { Lots }
+import ./rules { Division }
 import ./shape { Shape }
 import ./town { Town }
-
-// The districts are in the order of their first lots, so there's one way to write each division.
-pub type Division = List<Lots>
 
 // A town's possible districts, filed by their first lots.
 pub type Catalog { pub readonly town: Town, starting_at: List<List<Lots>> }

@@ -1,0 +1,80 @@
+// What it means to divide a town, and to win it. The claims elsewhere are written in these terms.
+import ./election { Households, Party }
+import ./lots { Lot, Lots }
+import ./town { Town }
+
+// The districts are in the order of their first lots, so there's one way to write each division.
+pub type Division = List<Lots>
+
+// Taking the districts out of `area`, one after another, uses it up exactly.
+pub spec fn divides(town: Town, area: Lots, districts: [Lots]) -> Bool {
+  if districts.size == 0 { return area == 0 }
+  can_come_first(town, area, districts[0])
+    and divides(town, lots.without(area, districts[0]), districts[1..])
+}
+
+pub spec fn can_come_first(town: Town, area: Lots, district: Lots) -> Bool {
+  town.is_district(district)
+    and lots.is_within(district, area)
+    and lots.first(district) == lots.first(area)
+}
+
+pub spec fn is_win_for(
+  party: Party,
+  town: Town,
+  households: Households,
+  districts: [Lots],
+) -> Bool {
+  divides(town, town.shape.all_lots(), districts)
+    and 2 * households.seats(party, districts) > town.shape.districts
+}
+
+// Nobody is left out or counted twice.
+pub proof fn each_household_is_in_one_district(
+  town: Town,
+  area: Lots,
+  districts: [Lots],
+  lot: Lot,
+) {
+  require divides(town, area, districts)
+  claim districts.count(district => lots.has(district, lot)) == Int(lots.has(area, lot))
+
+  if districts.size > 0 {
+    each_household_is_in_one_district(town, lots.without(area, districts[0]), districts[1..], lot)
+  }
+}
+
+pub proof fn districts_are_equal_and_connected(town: Town, area: Lots, districts: [Lots]) {
+  require divides(town, area, districts)
+  claim every district in districts {
+    town.is_district(district) and district.count_ones() == town.shape.district_size
+  }
+
+  claim districts.size * town.shape.district_size == area.count_ones()
+
+  if districts.size > 0 {
+    lots.sizes_add(area, districts[0])
+    districts_are_equal_and_connected(town, lots.without(area, districts[0]), districts[1..])
+  }
+}
+
+// This is what lets a search give up on an area that has too few of a party's households.
+pub proof fn seats_cost_votes(
+  town: Town,
+  households: Households,
+  party: Party,
+  area: Lots,
+  districts: [Lots],
+) {
+  require divides(town, area, districts) and households.fill(area)
+  claim households.seats(party, districts) * town.shape.votes_to_win()
+    <= households.votes(party, area)
+
+  if districts.size > 0 {
+    rest = lots.without(area, districts[0])
+    election.votes_add(households, party, area, districts[0])
+    election.winner_has_most(households, party, districts[0])
+    election.seats_add(households, party, districts)
+    seats_cost_votes(town, households, party, rest, districts[1..])
+  }
+}
