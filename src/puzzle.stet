@@ -15,6 +15,13 @@ pub type Puzzle {
   pub readonly answer: Division,
   pub readonly opposite: Division,
 }
+  claim (@households.purple | @households.gold) == @town.shape.all_lots()
+  claim @households.purple.count_ones() < @households.gold.count_ones()
+  claim rules.is_win_for(:purple, @town, @households, @answer)
+  claim every other: Division {
+    if rules.is_win_for(:purple, @town, @households, other) { other == @answer }
+  }
+  claim rules.is_win_for(:gold, @town, @households, @opposite)
 
 // Lower is fairer: first by how far Purple's share of the districts is from its share of the
 // households, and then by how far the districts sprawl.

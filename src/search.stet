@@ -1,14 +1,24 @@
 // Finds the divisions of a town in which one party wins most of the districts.
 import ./election { Households, Party }
-import ./lots { Lots }
+import ./lots { Lot, Lots }
 import ./rules { Division }
 import ./shape { Shape }
 import ./town { Town }
 
+part proofs/search
+
 // A town's possible districts, filed by their first lots.
 pub type Catalog { pub readonly town: Town, starting_at: List<List<Lots>> }
+  claim @starting_at.size == 64
+  claim every lot, districts in @starting_at {
+    every area: Lots {
+      districts.has(area) == (@town.is_district(area) and lots.first(area) == lot)
+    }
+  }
 
 pub fn Catalog.new(take town: Town) -> Catalog {
+  claim result.town == old town
+
   districts = town.possible_districts()
   starting_at = List.filled_by(64, lot => districts.filter(district => lots.first(district) == lot))
   Catalog { town, starting_at }
@@ -28,6 +38,15 @@ fn Race.after_drawing(self, task: Task, district: Lots) -> Task {
   Task { area: lots.without(task.area, district), seats: task.seats - Int(is_needed_win) }
 }
 
+spec fn solves(town: Town, race: Race, task: Task, districts: [Lots]) -> Bool {
+  rules.divides(town, task.area, districts)
+    and race.households.seats(race.party, districts) >= task.seats
+}
+
+spec fn is_impossible(town: Town, race: Race, task: Task) -> Bool {
+  every division: Division { not solves(town, race, task, division) }
+}
+
 // Some district has to hold the area's first lot, so this tries each one that could.
 fn Catalog.solve(
   self,
@@ -36,18 +55,65 @@ fn Catalog.solve(
   limit: Int,
   edit dead_ends: Set<Task>,
 ) -> List<Division> {
-  if not race.has_enough_votes(@town.shape, task) or dead_ends.has(task) { return [] }
-  first = lots.first(task.area) else return [[]]
+  proved require limit > 0 and race.households.fill(task.area)
+  proved require every dead_end in dead_ends { is_impossible(@town, race, dead_end) }
+  claim every dead_end in dead_ends { is_impossible(@town, race, dead_end) }
+  claim every division in result { solves(@town, race, task, division) }
+  claim if result.size < limit {
+    every division: Division {
+      if solves(@town, race, task, division) { result.has(division) }
+    }
+  }
+
+  if not race.has_enough_votes(@town.shape, task) {
+    proof too_few_votes(@town, race, task)
+    return []
+  }
+
+  if dead_ends.has(task) { return [] }
+  first = lots.first(task.area) else {
+    proof nothing_left(@town, race, task)
+    return [[]]
+  }
+
   var found = List<Division>()
-  for district in @starting_at[first] {
+  candidates = @starting_at[first]
+  proof every_first_step(@town, race, task)
+  for at, district in candidates {
+    invariant found.size < limit
+    invariant every dead_end in dead_ends { is_impossible(@town, race, dead_end) }
+    invariant every division in found { solves(@town, race, task, division) }
+    invariant every division: Division {
+      if solves(@town, race, task, division)
+          and division.size > 0
+          and candidates[..at].has(division[0]) {
+        found.has(division)
+      }
+    }
+
     if not lots.is_within(district, task.area) { continue }
     rests = @solve(race, race.after_drawing(task, district), limit - found.size, edit dead_ends)
-    for rest in rests { found.push([district] + rest) }
+    prove rules.can_come_first(@town, task.area, district)
+    proof completions_solve(@town, race, task, district, rests)
+    found.append(each_led_by(district, rests))
     if found.size >= limit { return found }
   }
 
   if found.is_empty() { dead_ends.add(task) }
   found
+}
+
+fn each_led_by(district: Lots, rests: [Division]) -> List<Division> {
+  claim every division in result { is_led_by(district, rests, division) }
+  claim every division: Division {
+    if is_led_by(district, rests, division) { result.has(division) }
+  }
+
+  rests.map(rest => [district] + rest)
+}
+
+spec fn is_led_by(district: Lots, rests: [Division], division: [Lots]) -> Bool {
+  division.size > 0 and division[0] == district and any rest in rests { rest == division[1..] }
 }
 
 // Returns the divisions in which `party` wins most districts, and stops once it has `limit`.
@@ -57,7 +123,13 @@ pub fn Catalog.divisions_won_by(
   households: Households,
   limit: Int,
 ) -> List<Division> {
-  require limit > 0
+  require limit > 0 and households.fill(@town.shape.all_lots())
+  claim every division in result { rules.is_win_for(party, @town, households, division) }
+  claim if result.size < limit {
+    every division: Division {
+      if rules.is_win_for(party, @town, households, division) { result.has(division) }
+    }
+  }
 
   var dead_ends = Set<Task>()
   task = Task { area: @town.shape.all_lots(), seats: @town.shape.seats_to_win() }
