@@ -53,6 +53,8 @@ fn settle(catalog: Catalog, minority_size: Size, edit rng: Rng) -> Households? {
 }
 
 pub fn make(recipe: Recipe) -> Puzzle {
+  claim if succeeds { result.town.shape == recipe.shape }
+
   shape = recipe.shape
   minority_size = shape.minority_size() else fail Failure.minority_cannot_win
   var rng = random.new(recipe.seed)

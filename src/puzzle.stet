@@ -31,9 +31,10 @@ fn unfairness(town: Town, households: Households, division: Division) -> (Int, I
   (gap.abs(), division.sum(lots.perimeter))
 }
 
-// Returns none unless Purple is the smaller party and wins just one division, and Gold wins
-// another.
+// Returns none unless Purple is smaller and wins just one division, and Gold wins another.
 pub fn Puzzle.of(catalog: Catalog, households: Households) -> Puzzle? {
+  claim if result is some(made) { made.town == catalog.town and made.households == households }
+
   town = catalog.town
   all_lots = town.shape.all_lots()
   if (households.purple | households.gold) != all_lots { return none }

@@ -1,6 +1,6 @@
 // The land of a town, and the districts that can be drawn on it.
 import ./lots { Lot, Lots }
-import ./rivers { River }
+import ./rivers { River, Stretch }
 import ./shape { Shape }
 
 pub data Town { shape: Shape, rivers: List<River> }
@@ -93,4 +93,13 @@ pub fn Town.possible_districts(self) -> List<Lots> {
   claim every area: Lots { result.has(area) == @is_district(area) }
 
   @connected_areas(@shape.district_size).keys()
+}
+
+// A step from one lot to another crosses a stretch of river if their midpoints are the same.
+pub proof fn nobody_has_to_swim(town: Town, river: River, stretch: Stretch, a: Lot, b: Lot) {
+  require town.rivers.has(river) and river.has(stretch)
+  require (stretch.from.x - stretch.to.x).abs() + (stretch.from.y - stretch.to.y).abs() == 1
+  require stretch.from.x + stretch.to.x == lots.column_of(a) + lots.column_of(b) + 1
+  require stretch.from.y + stretch.to.y == lots.row_of(a) + lots.row_of(b) + 1
+  claim if town.joins(a, b) { stretch.has_bridge }
 }
