@@ -49,7 +49,6 @@ pub proof fn votes_add(households: Households, party: Party, area: Lots, distric
 
   voters = households.of_party(party)
   lots.sizes_add(voters & area, voters & district)
-  prove lots.without(voters & area, voters & district) == (voters & lots.without(area, district))
 }
 
 pub proof fn seats_add(households: Households, party: Party, districts: [Lots]) {

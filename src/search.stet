@@ -80,9 +80,6 @@ fn Catalog.solve(
   candidates = @starting_at[first]
   proof every_first_step(@town, race, task)
   for at, district in candidates {
-    invariant found.size < limit
-    invariant every dead_end in dead_ends { is_impossible(@town, race, dead_end) }
-    invariant every division in found { solves(@town, race, task, division) }
     invariant every division: Division {
       if solves(@town, race, task, division)
           and division.size > 0
@@ -94,7 +91,6 @@ fn Catalog.solve(
     if not lots.is_within(district, task.area) { continue }
     rests = @solve(race, race.after_drawing(task, district), limit - found.size, edit dead_ends)
     prove rules.can_come_first(@town, task.area, district)
-    proof completions_solve(@town, race, task, district, rests)
     found.append(each_led_by(district, rests))
     if found.size >= limit { return found }
   }

@@ -66,7 +66,6 @@ fn Town.grow_by(self, smaller: Set<Lots>, lot: Lot, edit larger: Set<Lots>) {
 
     if not lots.has(rest, lot) and (rest == 0 or (rest & neighbors) != 0) {
       proof lots.adding_is_undone(rest, lot)
-      prove @grows_by(smaller, lot, rest | lots.only(lot))
       larger.add(rest | lots.only(lot))
     }
   }

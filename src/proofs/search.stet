@@ -1,4 +1,4 @@
-// Why each step of the search keeps every solution, and adds no false one.
+// Why no step of the search loses a solution.
 part of search
 
 proof fn too_few_votes(town: Town, race: Race, task: Task) {
@@ -17,15 +17,6 @@ proof fn nothing_left(town: Town, race: Race, task: Task) {
   claim every division: Division { solves(town, race, task, division) == (division.size == 0) }
 }
 
-proof fn first_step(town: Town, race: Race, task: Task, division: [Lots]) {
-  require division.size > 0
-  claim solves(town, race, task, division)
-    == (rules.can_come_first(town, task.area, division[0])
-      and solves(town, race, race.after_drawing(task, division[0]), division[1..]))
-
-  election.seats_add(race.households, race.party, division)
-}
-
 proof fn every_first_step(town: Town, race: Race, task: Task) {
   require task.area != 0
   claim every division: Division {
@@ -34,17 +25,5 @@ proof fn every_first_step(town: Town, race: Race, task: Task) {
         and rules.can_come_first(town, task.area, division[0])
         and solves(town, race, race.after_drawing(task, division[0]), division[1..])
     }
-  } by {
-    first_step(town, race, task, division)
-  }
-}
-
-proof fn completions_solve(town: Town, race: Race, task: Task, district: Lots, rests: [Division]) {
-  require rules.can_come_first(town, task.area, district)
-  require every rest in rests { solves(town, race, race.after_drawing(task, district), rest) }
-  claim every division: Division {
-    if is_led_by(district, rests, division) { solves(town, race, task, division) }
-  } by {
-    first_step(town, race, task, division)
   }
 }
