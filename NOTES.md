@@ -11,3 +11,12 @@
 5. The party that wins the puzzle really has fewer households.
 6. In the key's other division, the larger party wins most districts.
 7. The sheet and the key show the town that was solved, and the key's counts are right.
+
+## Other rules
+- The map is a rectangle whose sides are the number of districts and their size, with the longer one across. "Small" is taken to mean at most 7 by 7.
+- Purple gets one household more than the fewest that could win, unless it would then no longer be smaller.
+- The first river runs from top to bottom, and the others flow into it from the sides. Each has a bridge for every three squares of its length, and at least one.
+- A district may hold households that face each other across a river, if it joins them some other way.
+- The key's second division is the one nearest to proportional, and then the most compact, among the first 20,000 found that Gold wins.
+- The program gives up on a seed after 1,000 maps.
+- Saving a puzzle again replaces its own two files, and never another puzzle's.
