@@ -53,3 +53,14 @@ test "the key shows both divisions, with the counts of the houses in them" {
 
 expect result_of(Households { purple: 0x731, gold: 0x8ce }, [0x00f, 0x0f0, 0xf00])
   == "Districts won: Purple 1, Gold 1, with 1 tied"
+
+test "a tied district's row names neither party" {
+  shape = Shape { districts: 5, district_size: 4 }
+  puzzle = maker.make(Recipe { shape, rivers: 0, seed: 1 })
+  var tied: Lots = 0
+  for party in Party.all {
+    for lot in lots.list(puzzle.households.of_party(party))[..2] { tied |= lots.only(lot) }
+  }
+
+  expect count_rows(puzzle, [tied])[1] == Row { cells: ["A", "2", "2", "Tie"], fill: "#e4e4e4" }
+}
