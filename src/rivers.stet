@@ -35,15 +35,19 @@ fn Flow.corner(self, shape: Shape, downstream: Int, across: Int) -> Corner {
   }
 }
 
+// This is `rng.between`, but only `below` promises a seed the same numbers in later releases of
+// Stet.
+fn pick(low: Int, high: Int, edit rng: Rng) -> Int { low + rng.below(high - low + 1) }
+
 // Returns a course from one edge of the town to the opposite one, which never runs along an edge.
 fn meander(shape: Shape, flow: Flow, edit rng: Rng) -> List<Corner> {
   length = if flow is :south { shape.height() } else { shape.width() }
   breadth = if flow is :south { shape.width() } else { shape.height() }
-  var across = rng.between(breadth / 2, (breadth + 1) / 2)
+  var across = pick(breadth / 2, (breadth + 1) / 2, edit rng)
   var course: List<Corner> = [flow.corner(shape, 0, across)]
   for downstream in 1..=length {
     course.push(flow.corner(shape, downstream, across))
-    bend = rng.between(-1, 1)
+    bend = pick(-1, 1, edit rng)
     if bend != 0 and downstream < length and 0 < across + bend < breadth {
       across += bend
       course.push(flow.corner(shape, downstream, across))
@@ -62,7 +66,7 @@ fn with_bridges(course: [Corner], edit rng: Rng) -> River {
 
   runs = max(river.size / stretches_per_bridge, 1)
   for run in 0..runs {
-    at = rng.between(run * river.size / runs, (run + 1) * river.size / runs - 1)
+    at = pick(run * river.size / runs, (run + 1) * river.size / runs - 1, edit rng)
     river[at].has_bridge = true
   }
 
