@@ -11,8 +11,19 @@ const stretches_per_bridge = 3
 // The corner at (x, y) is at the top left of the lot in column x and row y.
 pub data Corner { x: Int, y: Int }
 
-// A piece of river that is one lot long.
-pub data Stretch { from: Corner, to: Corner, has_bridge: Bool }
+pub spec fn Corner.is_next_to(self, other: Corner) -> Bool {
+  (@x - other.x).abs() + (@y - other.y).abs() == 1
+}
+
+// A piece of river that is one lot long. A longer one would run beside no lot, and so part nobody.
+pub type Stretch { pub readonly from: Corner, pub readonly to: Corner, pub has_bridge: Bool }
+  claim @from.is_next_to(@to)
+
+pub fn Stretch.new(from: Corner, to: Corner, has_bridge: Bool) -> Stretch {
+  proved require from.is_next_to(to)
+
+  Stretch { from, to, has_bridge }
+}
 
 // The stretches are in order, going downstream.
 pub type River = List<Stretch>
@@ -35,17 +46,24 @@ fn Flow.corner(self, shape: Shape, downstream: Int, across: Int) -> Corner {
   }
 }
 
-// This is `rng.between`, but only `below` promises a seed the same numbers in later releases of
-// Stet.
+// Like `rng.between`, but built on `below`, which gives a seed the same numbers in every release.
 fn pick(low: Int, high: Int, edit rng: Rng) -> Int { low + rng.below(high - low + 1) }
+
+spec fn is_course(corners: [Corner]) -> Bool {
+  every at in 1..corners.size { corners[at - 1].is_next_to(corners[at]) }
+}
 
 // Returns a course from one edge of the town to the opposite one, which never runs along an edge.
 fn meander(shape: Shape, flow: Flow, edit rng: Rng) -> List<Corner> {
+  claim is_course(result)
+
   length = if flow is :south { shape.height() } else { shape.width() }
   breadth = if flow is :south { shape.width() } else { shape.height() }
   var across = pick(breadth / 2, (breadth + 1) / 2, edit rng)
   var course: List<Corner> = [flow.corner(shape, 0, across)]
   for downstream in 1..=length {
+    invariant is_course(course) and course.last() == flow.corner(shape, downstream - 1, across)
+
     course.push(flow.corner(shape, downstream, across))
     bend = pick(-1, 1, edit rng)
     if bend != 0 and downstream < length and 0 < across + bend < breadth {
@@ -59,9 +77,11 @@ fn meander(shape: Shape, flow: Flow, edit rng: Rng) -> List<Corner> {
 
 // Each run of stretches gets one bridge, which spreads them out and gives every river at least one.
 fn with_bridges(course: [Corner], edit rng: Rng) -> River {
+  proved require is_course(course)
+
   var river = List<Stretch>()
   for at in 1..course.size {
-    river.push(Stretch { from: course[at - 1], to: course[at], has_bridge: false })
+    river.push(Stretch(course[at - 1], course[at], has_bridge: false))
   }
 
   runs = max(river.size / stretches_per_bridge, 1)
@@ -75,6 +95,8 @@ fn with_bridges(course: [Corner], edit rng: Rng) -> River {
 
 // Takes the longest of a few courses, since one that's no longer than its bridge blocks nothing.
 fn tributary(shape: Shape, flow: Flow, main_course: [Corner], edit rng: Rng) -> List<Corner> {
+  claim is_course(result)
+
   var longest = List<Corner>()
   for _ in 0..3 {
     course = meander(shape, flow, edit rng)

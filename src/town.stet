@@ -95,10 +95,27 @@ pub fn Town.possible_districts(self) -> List<Lots> {
 }
 
 // A step from one lot to another crosses a stretch of river if their midpoints are the same.
+pub spec fn crosses(a: Lot, b: Lot, stretch: Stretch) -> Bool {
+  stretch.from.x + stretch.to.x == lots.column_of(a) + lots.column_of(b) + 1
+    and stretch.from.y + stretch.to.y == lots.row_of(a) + lots.row_of(b) + 1
+}
+
+pub spec fn share_a_side(a: Lot, b: Lot) -> Bool {
+  lots.column_of(a) == lots.column_of(b) and (a == b + 1 or b == a + 1)
+    or lots.row_of(a) == lots.row_of(b) and (a == b + 8 or b == a + 8)
+}
+
+// Nobody has to swim, and nothing but water is in anybody's way.
+pub proof fn only_water_parts_neighbors(town: Town, a: Lot, b: Lot) {
+  claim town.joins(a, b)
+    == (share_a_side(a, b) and every river in town.rivers {
+      every stretch in river {
+        if crosses(a, b, stretch) { stretch.has_bridge }
+      }
+    })
+}
+
 pub proof fn nobody_has_to_swim(town: Town, river: River, stretch: Stretch, a: Lot, b: Lot) {
-  require town.rivers.has(river) and river.has(stretch)
-  require (stretch.from.x - stretch.to.x).abs() + (stretch.from.y - stretch.to.y).abs() == 1
-  require stretch.from.x + stretch.to.x == lots.column_of(a) + lots.column_of(b) + 1
-  require stretch.from.y + stretch.to.y == lots.row_of(a) + lots.row_of(b) + 1
+  require town.rivers.has(river) and river.has(stretch) and crosses(a, b, stretch)
   claim if town.joins(a, b) { stretch.has_bridge }
 }

@@ -4,7 +4,7 @@ import ./rivers { Corner, RiverCount, Stretch }
 
 test "a river parts two lots unless it has a bridge there" {
   has_bridge = each(false, true)
-  stretch = Stretch { from: Corner { x: 1, y: 0 }, to: Corner { x: 1, y: 1 }, has_bridge }
+  stretch = Stretch(Corner { x: 1, y: 0 }, Corner { x: 1, y: 1 }, has_bridge)
   town = Town { shape: Shape { districts: 3, district_size: 3 }, rivers: [[stretch]] }
   expect town.joins(lots.at(0, 0), lots.at(1, 0)) == has_bridge
   expect town.joins(lots.at(0, 0), lots.at(0, 1)) and town.joins(lots.at(0, 1), lots.at(1, 1))
