@@ -28,6 +28,15 @@ pub fn Stretch.new(from: Corner, to: Corner, has_bridge: Bool) -> Stretch {
 // The stretches are in order, going downstream.
 pub type River = List<Stretch>
 
+spec fn is_unbroken(river: [Stretch]) -> Bool {
+  every at in 1..river.size { river[at - 1].to == river[at].from }
+}
+
+// There's a bridge for every three stretches, and at least one.
+spec fn has_its_bridges(river: [Stretch]) -> Bool {
+  river.count(stretch => stretch.has_bridge) == max(river.size / 3, 1)
+}
+
 type Flow = south | east | west
 
 fn Corner.touches(self, lot: Lot) -> Bool {
@@ -78,14 +87,26 @@ fn meander(shape: Shape, flow: Flow, edit rng: Rng) -> List<Corner> {
 // Each run of stretches gets one bridge, which spreads them out and gives every river at least one.
 fn with_bridges(course: [Corner], edit rng: Rng) -> River {
   proved require is_course(course)
+  claim is_unbroken(result) and has_its_bridges(result)
 
   var river = List<Stretch>()
   for at in 1..course.size {
+    invariant river.size == at - 1
+    invariant every i, stretch in river {
+      stretch.from == course[i] and stretch.to == course[i + 1] and not stretch.has_bridge
+    }
+
     river.push(Stretch(course[at - 1], course[at], has_bridge: false))
   }
 
   runs = max(river.size / stretches_per_bridge, 1)
   for run in 0..runs {
+    invariant is_unbroken(river)
+    invariant river.count(stretch => stretch.has_bridge) == run
+    invariant every i, stretch in river {
+      if stretch.has_bridge { i < run * river.size / runs }
+    }
+
     at = pick(run * river.size / runs, (run + 1) * river.size / runs - 1, edit rng)
     river[at].has_bridge = true
   }
@@ -109,6 +130,9 @@ fn tributary(shape: Shape, flow: Flow, main_course: [Corner], edit rng: Rng) -> 
 }
 
 pub fn generate(shape: Shape, count: RiverCount, edit rng: Rng) -> List<River> {
+  claim result.size == count
+  claim every river in result { is_unbroken(river) and has_its_bridges(river) }
+
   if count == 0 { return [] }
   main_course = meander(shape, :south, edit rng)
   var rivers: List<River> = [with_bridges(main_course, edit rng)]

@@ -26,3 +26,13 @@ test "the main river crosses the town, and the others flow into it" (shape: Shap
     expect rivers[0].any(stretch => river.last()?.to == stretch.to)
   }
 }
+
+// Otherwise the sheet could show a bridge that the search takes for water.
+test "no stretch of river lies on top of another" (shape: Shape, count: RiverCount, seed: u64) {
+  var rng = random.new(seed)
+  middles = generate(shape, count, edit rng).flat_map(river => {
+    river.map(stretch => (stretch.from.x + stretch.to.x, stretch.from.y + stretch.to.y))
+  })
+
+  expect Set.of(middles).size == middles.size
+}
