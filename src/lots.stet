@@ -56,6 +56,11 @@ pub proof fn adding_is_undone(set: Lots, lot: Lot) {
   }
 }
 
+pub proof fn adding_stays_within(set: Lots, lot: Lot, outer: Lots) {
+  require is_within(set, outer) and has(outer, lot)
+  claim is_within(set | only(lot), outer)
+}
+
 pub proof fn sizes_add(whole: Lots, piece: Lots) {
   require is_within(piece, whole)
   claim whole.count_ones() == piece.count_ones() + without(whole, piece).count_ones()

@@ -3,6 +3,8 @@ import ./lots { Lot, Lots }
 import ./rivers { River, Stretch }
 import ./shape { Shape }
 
+part proofs/town
+
 pub data Town { shape: Shape, rivers: List<River> }
 
 // Two lots are joined if they share a side, and any river between them has a bridge there.
@@ -118,4 +120,43 @@ pub proof fn only_water_parts_neighbors(town: Town, a: Lot, b: Lot) {
 pub proof fn nobody_has_to_swim(town: Town, river: River, stretch: Stretch, a: Lot, b: Lot) {
   require town.rivers.has(river) and river.has(stretch) and crosses(a, b, stretch)
   claim if town.joins(a, b) { stretch.has_bridge }
+}
+
+// Each step is to a neighbor, crosses water only by bridge, and stays in `area`.
+pub spec fn Town.is_walk(self, area: Lots, walk: [Lot], from: Lot, to: Lot) -> Bool {
+  walk.size > 0
+    and walk[0] == from
+    and walk[walk.size - 1] == to
+    and every lot in walk { lots.has(area, lot) }
+    and every at in 1..walk.size { @joins(walk[at - 1], walk[at]) }
+}
+
+// A walk can be of any length.
+pub spec data Walk { lots: List<Lot> }
+
+pub spec fn Town.can_walk(self, area: Lots, from: Lot, to: Lot) -> Bool {
+  any walk: Walk { @is_walk(area, walk.lots, from, to) }
+}
+
+// This is what the sheet means by "one piece". It owes nothing to how the districts are listed.
+pub spec fn Town.is_one_piece(self, area: Lots) -> Bool {
+  every from: Lot {
+    every to: Lot {
+      if lots.has(area, from) and lots.has(area, to) { @can_walk(area, from, to) }
+    }
+  }
+}
+
+// So `is_connected` is neither too wide nor too narrow.
+pub proof fn districts_are_the_walkable_areas(town: Town, area: Lots) {
+  claim town.is_district(area)
+    == (lots.is_within(area, town.shape.all_lots())
+      and area.count_ones() == town.shape.district_size
+      and town.is_one_piece(area))
+
+  if town.is_district(area) {
+    connected_is_one_piece(town, area, town.shape.district_size)
+  } else if lots.is_within(area, town.shape.all_lots()) and town.is_one_piece(area) {
+    one_piece_is_connected(town, area, 0, 0)
+  }
 }
