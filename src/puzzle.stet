@@ -1,7 +1,7 @@
 // A finished puzzle. `Puzzle.of` is the only way to get one, so nothing here depends on how the
 // households were chosen.
 import ./election { Households }
-import ./lots
+import ./lots { Lots }
 import ./rules { Division }
 import ./search { Catalog }
 import ./town { Town }
@@ -22,6 +22,19 @@ pub type Puzzle {
     if rules.is_win_for(:purple, @town, @households, other) { other == @answer }
   }
   claim rules.is_win_for(:gold, @town, @households, @opposite)
+
+// What the pages promise, in the sheet's own terms: whatever a student draws, in whatever order,
+// meets the goal only if it has the same districts as the key's answer.
+pub proof fn Puzzle.has_just_one_answer(self, drawn: [Lots]) {
+  claim rules.meets_goal(:purple, @town, @households, @answer)
+  claim if rules.meets_goal(:purple, @town, @households, drawn) { is_permutation(@answer, drawn) }
+  claim rules.meets_goal(:gold, @town, @households, @opposite)
+  claim @answer.size == @town.shape.districts and @opposite.size == @town.shape.districts
+
+  rules.wins_are_what_meets_the_goal(:purple, @town, @households, @answer)
+  rules.wins_are_what_meets_the_goal(:purple, @town, @households, drawn)
+  rules.wins_are_what_meets_the_goal(:gold, @town, @households, @opposite)
+}
 
 // Lower is fairer: first by how far Purple's share of the districts is from its share of the
 // households, and then by how far the districts sprawl.

@@ -3,6 +3,8 @@ import ./election { Households, Party }
 import ./lots { Lot, Lots }
 import ./town { Town }
 
+part proofs/rules
+
 // The districts are in the order of their first lots, so there's one way to write each division.
 pub type Division = List<Lots>
 
@@ -27,6 +29,72 @@ pub spec fn is_win_for(
 ) -> Bool {
   divides(town, town.shape.all_lots(), districts)
     and 2 * households.seats(party, districts) > town.shape.districts
+}
+
+// The sheet's rules for cutting up `area`, with the districts in any order.
+pub spec fn is_cut(town: Town, area: Lots, districts: [Lots]) -> Bool {
+  every district in districts {
+    district.count_ones() == town.shape.district_size and town.is_one_piece(district)
+  }
+    and every lot: Lot {
+      districts.count(district => lots.has(district, lot)) == Int(lots.has(area, lot))
+    }
+}
+
+// The sheet's whole task: to cut up the town so that the party outvotes the other in most
+// districts.
+pub spec fn meets_goal(
+  party: Party,
+  town: Town,
+  households: Households,
+  districts: [Lots],
+) -> Bool {
+  rival: Party = if party is :purple { :gold } else { :purple }
+  won = districts.count(
+    district => households.votes(party, district) > households.votes(rival, district)
+  )
+  is_cut(town, town.shape.all_lots(), districts) and 2 * won > districts.size
+}
+
+// Puts a cut's districts in the order of their first lots.
+pub spec fn in_order(area: Lots, districts: [Lots]) -> [Lots] {
+  claim is_permutation(result, districts)
+  decreases districts.size
+
+  at = districts.find_where(district => lots.first(district) == lots.first(area))
+    else return districts
+  [districts[at]] + in_order(lots.without(area, districts[at]), districts.without(at))
+}
+
+// The search's idea of a win is the sheet's, but for the order of the districts.
+pub proof fn wins_are_what_meets_the_goal(
+  party: Party,
+  town: Town,
+  households: Households,
+  districts: [Lots],
+) {
+  spec ordered = in_order(town.shape.all_lots(), districts)
+  claim if is_win_for(party, town, households, districts) {
+    meets_goal(party, town, households, districts) and districts.size == town.shape.districts
+  }
+
+  claim if meets_goal(party, town, households, districts) {
+    ordered.size == town.shape.districts and is_win_for(party, town, households, ordered)
+  }
+
+  area = town.shape.all_lots()
+  town.shape.has_a_lot_for_each_household()
+  if divides(town, area, districts) {
+    every_division_is_a_cut(town, area, districts)
+    districts_are_equal_and_connected(town, area, districts)
+    prove districts.size == town.shape.districts
+  }
+
+  if is_cut(town, area, districts) {
+    every_cut_is_a_division(town, area, districts)
+    districts_are_equal_and_connected(town, area, ordered)
+    prove ordered.size == town.shape.districts
+  }
 }
 
 // Nobody is left out or counted twice.

@@ -27,6 +27,10 @@ pub fn Shape.all_lots(self) -> Lots {
   town
 }
 
+pub proof fn Shape.has_a_lot_for_each_household(self) {
+  claim @all_lots().count_ones() == @household_count()
+}
+
 // The fewest households with which a party can win most of the districts.
 pub fn Shape.fewest_to_win(self) -> Size { @seats_to_win() * @votes_to_win() }
 

@@ -148,15 +148,15 @@ pub spec fn Town.is_one_piece(self, area: Lots) -> Bool {
 }
 
 // So `is_connected` is neither too wide nor too narrow.
-pub proof fn districts_are_the_walkable_areas(town: Town, area: Lots) {
-  claim town.is_district(area)
-    == (lots.is_within(area, town.shape.all_lots())
-      and area.count_ones() == town.shape.district_size
-      and town.is_one_piece(area))
+pub proof fn Town.districts_are_the_walkable_areas(self, area: Lots) {
+  claim @is_district(area)
+    == (lots.is_within(area, @shape.all_lots())
+      and area.count_ones() == @shape.district_size
+      and @is_one_piece(area))
 
-  if town.is_district(area) {
-    connected_is_one_piece(town, area, town.shape.district_size)
-  } else if lots.is_within(area, town.shape.all_lots()) and town.is_one_piece(area) {
-    one_piece_is_connected(town, area, 0, 0)
+  if @is_district(area) {
+    connected_is_one_piece(self, area, @shape.district_size)
+  } else if lots.is_within(area, @shape.all_lots()) and @is_one_piece(area) {
+    one_piece_is_connected(self, area, 0, 0)
   }
 }
