@@ -53,7 +53,11 @@ fn settle(catalog: Catalog, minority_size: Size, edit rng: Rng) -> Households? {
 }
 
 pub fn make(recipe: Recipe) -> Puzzle {
-  claim if succeeds { result.town.shape == recipe.shape }
+  claim if succeeds {
+    result.town.shape == recipe.shape and result.town.rivers.size == recipe.rivers
+  }
+
+  claim (fails Failure.minority_cannot_win) == (recipe.shape.minority_size() is none)
 
   shape = recipe.shape
   minority_size = shape.minority_size() else fail Failure.minority_cannot_win

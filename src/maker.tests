@@ -27,3 +27,10 @@ test "a shape that takes half the households to win is refused" {
   shape = Shape { districts, district_size }
   expect make(Recipe { shape, rivers: 1, seed: 1 }) fails :minority_cannot_win
 }
+
+test "Purple has one household to spare, unless it would then not be smaller" (seed: u64) {
+  (districts, district_size, expected) =
+    each((3, 3, 4), (3, 6, 8), (4, 5, 9), (5, 4, 9), (3, 5, 7), (5, 5, 10))
+  made = make(Recipe { shape: Shape { districts, district_size }, rivers: 2, seed })
+  expect model.homes_in(made.households.purple).size == expected
+}

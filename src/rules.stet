@@ -146,3 +146,23 @@ pub proof fn seats_cost_votes(
     seats_cost_votes(town, households, party, rest, districts[1..])
   }
 }
+
+// So the shapes that the command refuses really have no puzzle, whatever their rivers.
+pub proof fn no_minority_wins_a_refused_shape(
+  town: Town,
+  households: Households,
+  districts: [Lots],
+) {
+  require town.shape.minority_size() is none
+    and (households.purple | households.gold) == town.shape.all_lots()
+  require meets_goal(:purple, town, households, districts)
+  claim households.purple.count_ones() >= households.gold.count_ones()
+
+  area = town.shape.all_lots()
+  wins_are_what_meets_the_goal(:purple, town, households, districts)
+  seats_cost_votes(town, households, :purple, area, in_order(area, districts))
+  town.shape.has_a_lot_for_each_household()
+  lots.sizes_add(area, households.purple)
+  prove lots.without(area, households.purple) == households.gold
+  prove (households.purple & area) == households.purple
+}

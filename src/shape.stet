@@ -39,6 +39,7 @@ pub fn Shape.fewest_to_win(self) -> Size { @seats_to_win() * @votes_to_win() }
 pub fn Shape.minority_size(self) -> Size? {
   claim (result is none) == (2 * @fewest_to_win() >= @household_count())
   claim if result is some(size) { @fewest_to_win() <= size and 2 * size < @household_count() }
+  claim if 2 * (@fewest_to_win() + 1) < @household_count() { result == @fewest_to_win() + 1 }
 
   largest_minority = (@household_count() - 1) / 2
   if @fewest_to_win() > largest_minority { return none }
