@@ -1,6 +1,14 @@
-import ./model
+import ./model { Home }
 
-test "by the model, a puzzle has one answer and a true opposite" {
+// The gap between Purple's shares of the districts and of the households, over a common
+// denominator, and then the length of the districts' outlines.
+fn unfairness_of(purple: [Home], division: [List<Home>]) -> (Int, Int) {
+  households = division.sum(district => district.size)
+  gap = model.seats(purple, division) * households - purple.size * division.size
+  (gap.abs(), division.sum(district => model.outline(district)))
+}
+
+test "by the model, a puzzle has one answer and the fairest opposite" {
   (districts, district_size) = each((3, 3), (3, 5), (5, 3), (6, 3), (3, 6), (5, 4))
   shape = Shape { districts, district_size }
   made = make(Recipe { shape, rivers: each(0..4), seed: each(1, 2) })
@@ -15,6 +23,12 @@ test "by the model, a puzzle has one answer and a true opposite" {
 
   opposite = made.opposite.map(model.homes_in)
   expect divisions.has(opposite) and model.wins_most(gold, opposite)
+
+  // These towns are small enough that the key compares every division that Gold wins.
+  unfairness = divisions
+    .filter(division => model.wins_most(gold, division))
+    .map(division => unfairness_of(purple, division))
+  expect unfairness.min() == unfairness_of(purple, opposite)
 }
 
 test "any seed makes a puzzle, and the same one each time" (count: RiverCount, seed: u64) {

@@ -19,7 +19,7 @@ pub fn all_homes(town: Town) -> List<Home> {
 }
 
 // A step crosses a stretch of river if their midpoints are the same.
-fn can_step(town: Town, a: Home, b: Home) -> Bool {
+pub fn can_step(town: Town, a: Home, b: Home) -> Bool {
   if not [(0, 1), (1, 0), (0, -1), (-1, 0)].has((a.x - b.x, a.y - b.y)) { return false }
   for river in town.rivers {
     for stretch in river {
@@ -67,7 +67,20 @@ pub fn divisions(town: Town, homes: [Home]) -> List<List<List<Home>>> {
   found
 }
 
+pub fn seats(voters: [Home], division: [List<Home>]) -> Int {
+  division.count(district => 2 * district.count(home => voters.has(home)) > district.size)
+}
+
 pub fn wins_most(voters: [Home], division: [List<Home>]) -> Bool {
-  won = division.count(district => 2 * district.count(home => voters.has(home)) > district.size)
-  2 * won > division.size
+  2 * seats(voters, division) > division.size
+}
+
+// How many sides of these homes' squares aren't shared with another of them.
+pub fn outline(homes: [Home]) -> Int {
+  homes.sum(home => {
+    [(0, 1), (1, 0), (0, -1), (-1, 0)].count(((x, y)) => not homes.has(Home {
+      x: home.x + x,
+      y: home.y + y,
+    }))
+  })
 }

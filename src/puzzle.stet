@@ -4,6 +4,7 @@ import ./election { Households }
 import ./lots { Lots }
 import ./rules { Division }
 import ./search { Catalog }
+import ./shape { Shape }
 import ./town { Town }
 
 // A large town has millions of divisions that Gold wins, so the key picks from the first ones.
@@ -39,14 +40,45 @@ pub proof fn Puzzle.has_just_one_answer(self, drawn: [Lots]) {
 // Lower is fairer: first by how far Purple's share of the districts is from its share of the
 // households, and then by how far the districts sprawl.
 fn unfairness(town: Town, households: Households, division: Division) -> (Int, Int) {
+  claim if (households.purple | households.gold) == town.shape.all_lots() {
+    result.0 * town.shape.districts == disproportion(town.shape, households, division)
+  }
+
+  claim result.1 == division.sum(lots.perimeter)
+
   represented = households.seats(:purple, division) * town.shape.district_size
   gap = represented - households.votes(:purple, town.shape.all_lots())
   (gap.abs(), division.sum(lots.perimeter))
 }
 
+// How far Purple's share of the districts is from its share of the households, with both shares
+// multiplied by the number of districts and the number of households.
+spec fn disproportion(shape: Shape, households: Households, division: Division) -> Int {
+  (
+    households.seats(:purple, division) * shape.household_count()
+      - households.purple.count_ones() * shape.districts
+  ).abs()
+}
+
+spec fn is_as_fair_as(
+  shape: Shape,
+  households: Households,
+  chosen: Division,
+  other: Division,
+) -> Bool {
+  (ours, theirs) =
+    (disproportion(shape, households, chosen), disproportion(shape, households, other))
+  ours < theirs or ours == theirs and chosen.sum(lots.perimeter) <= other.sum(lots.perimeter)
+}
+
 // Returns none unless Purple is smaller and wins just one division, and Gold wins another.
 pub fn Puzzle.of(catalog: Catalog, households: Households) -> Puzzle? {
   claim if result is some(made) { made.town == catalog.town and made.households == households }
+  claim if result is some(made) {
+    every other in catalog.divisions_won_by(:gold, households, 20_000) {
+      is_as_fair_as(made.town.shape, households, made.opposite, other)
+    }
+  }
 
   town = catalog.town
   all_lots = town.shape.all_lots()
@@ -55,5 +87,13 @@ pub fn Puzzle.of(catalog: Catalog, households: Households) -> Puzzle? {
   [answer] = catalog.divisions_won_by(:purple, households, 2) else return none
   opposites = catalog.divisions_won_by(:gold, households, opposites_compared)
   opposite = try opposites.min_by(division => unfairness(town, households, division))
+  prove every other in opposites { is_as_fair_as(town.shape, households, opposite, other) } by {
+    prove unfairness(town, households, opposite) <= unfairness(town, households, other)
+    prove unfairness(town, households, opposite).0 * town.shape.districts
+      == disproportion(town.shape, households, opposite)
+    prove unfairness(town, households, other).0 * town.shape.districts
+      == disproportion(town.shape, households, other)
+  }
+
   Puzzle { town, households, answer, opposite }
 }
