@@ -23,18 +23,19 @@ fn expect_panel(panel: Str, puzzle: Puzzle, division: Division) {
     letter = "ABCDEFG"[at..at + 1]
     expect texts(group).all(text => text == letter)
     purple = labeled_homes(group).count(home => voters.has(home))
-    (winner, fill) = match purple {
-      0 | 1 => ("Gold", "#fff0b8")
-      2 => ("Tie", "#e4e4e4")
+    gold = puzzle.town.shape.district_size - purple
+    (winner, fill) = match (purple - gold).sign() {
+      -1 => ("Gold", "#fff0b8")
+      0 => ("Tie", "#e4e4e4")
       else => ("Purple", "#cdb4ee")
     }
 
     expect fills[at] == fill
-    expected.push("{letter} {purple} {4 - purple} {winner}")
+    expected.push("{letter} {purple} {gold} {winner}")
     winners.push(winner)
   }
 
-  expected.push("Households 13 15")
+  expected.push("Households {voters.size} {model.all_homes(puzzle.town).size - voters.size}")
   expect between(panel, `class="row"`, "</g>").map(row => texts(row).join(" ")) == expected
 
   seats = ["Purple", "Gold", "Tie"].map(name => winners.count(winner => winner == name))
@@ -43,9 +44,10 @@ fn expect_panel(panel: Str, puzzle: Puzzle, division: Division) {
 }
 
 test "the key shows both divisions, with the counts of the houses in them" {
-  shape = Shape { districts: 7, district_size: 4 }
-  puzzle = maker.make(Recipe { shape, rivers: each(0..4), seed: each(1, 2, 3) })
-  panels = between(draw(puzzle, ""), `class="panel"`, `class="panel"`)
+  puzzle = reader.each_puzzle()
+  page = draw(puzzle, "how to make it again")
+  reader.expect_page(page, "how to make it again")
+  panels = between(page, `class="panel"`, `class="panel"`)
   expect panels.size == 2 and panels[0].contains("Purple wins") and panels[1].contains("Gold wins")
   expect_panel(panels[0], puzzle, puzzle.answer)
   expect_panel(panels[1], puzzle, puzzle.opposite)
