@@ -33,7 +33,7 @@ fn save_pages(folder: Path, recipe: Recipe, puzzle: Puzzle) {
   // The key goes first, so that a failure never leaves a sheet without one.
   pages = [
     ("{name}-key.svg", key.draw(puzzle, caption)),
-    ("{name}-sheet.svg", sheet.draw(puzzle, caption)),
+    ("{name}-sheet.svg", sheet.draw(puzzle.town, puzzle.households, caption)),
   ]
   io.make_folders(folder)
   for (file_name, svg) in pages {

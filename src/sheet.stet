@@ -1,8 +1,7 @@
-// The page that the class gets.
+// The page that the class gets. It's drawn without the puzzle's divisions, so it can't show one.
 import markup
 import ./drawing { Frame, Point }
-import ./election { Party }
-import ./puzzle { Puzzle }
+import ./election { Households, Party }
 import ./town { Town }
 
 fn rules(town: Town) -> List<Text> {
@@ -15,8 +14,8 @@ fn rules(town: Town) -> List<Text> {
   lines
 }
 
-fn legend(puzzle: Puzzle, party: Party, at: Point) -> Html {
-  count = puzzle.households.votes(party, puzzle.town.shape.all_lots())
+fn legend(households: Households, party: Party, at: Point) -> Html {
+  count = households.of_party(party).count_ones()
   """
     {drawing.house(party, at)}
     <text x="{at.x + 38}" y="{at.y + 8}" font-size="19">{party.title}: {count} households</text>
@@ -24,10 +23,10 @@ fn legend(puzzle: Puzzle, party: Party, at: Point) -> Html {
 }
 
 // `caption` says how to make this puzzle again.
-pub fn draw(puzzle: Puzzle, caption: Str) -> Text {
-  shape = puzzle.town.shape
+pub fn draw(town: Town, households: Households, caption: Str) -> Text {
+  shape = town.shape
   var bullets = List<Html>()
-  for at, rule in rules(puzzle.town) {
+  for at, rule in rules(town) {
     bullets.push("<text x='60' y='{192 + 24 * at}'>• {rule}</text>\n")
   }
 
@@ -39,9 +38,9 @@ pub fn draw(puzzle: Puzzle, caption: Str) -> Text {
     <text x="60" y="155">so that Purple, the smaller party, wins at least {shape.seats_to_win()} of them.</text>
     </g>
     {bullets}
-    {drawing.map(puzzle.town, puzzle.households, frame, "")}
-    {legend(puzzle, :purple, Point { x: 180, y: 955 })}
-    {legend(puzzle, :gold, Point { x: 480, y: 955 })}
+    {drawing.map(town, households, frame, "")}
+    {legend(households, :purple, Point { x: 180, y: 955 })}
+    {legend(households, :gold, Point { x: 480, y: 955 })}
     <g text-anchor="middle">
     <text x="425" y="1018" font-style="italic">There is exactly one way. Once you find it, ask: is it fair?</text>
     <text x="425" y="1052" font-size="12" fill="#666">{caption}</text>

@@ -1,3 +1,5 @@
+import random
+import ./lots
 import ./maker { Recipe }
 import ./model
 import ./reader { between, numbers }
@@ -5,7 +7,7 @@ import ./shape { Shape }
 
 test "the sheet shows the puzzle's town and its goal" {
   puzzle = reader.each_puzzle()
-  page = draw(puzzle, "how to make it again")
+  page = draw(puzzle.town, puzzle.households, "how to make it again")
   reader.expect_page(page, "how to make it again")
   [map] = reader.maps(page) else panic("expected one map")
   reader.expect_town(map, puzzle)
@@ -24,11 +26,36 @@ test "the sheet shows the puzzle's town and its goal" {
 
 test "in the legend, each party's name stands just right of its own house" {
   shape = Shape { districts: 7, district_size: 4 }
-  page = draw(maker.make(Recipe { shape, rivers: 2, seed: 1 }), "")
+  puzzle = maker.make(Recipe { shape, rivers: 2, seed: 1 })
+  page = draw(puzzle.town, puzzle.households, "")
   below_map = between(page, "</svg>", "</svg>")[0]
   (party, label) = each(("purple", "Purple: 13 households"), ("gold", "Gold: 15 households"))
   [house] = reader.places(below_map, "house {party}") else panic("expected one house")
   [text] = between(below_map, "<text", "</text>").filter(text => text.ends_with(">{label}"))
     else panic("expected one label")
   expect 25 < numbers(text)[0] - house[0] < 60 and (numbers(text)[1] - house[1]).abs() < 20
+}
+
+fn without_house_places(page: Str) -> Text {
+  var rest = ""
+  for at, piece in page.split_text(`class="house`).list() {
+    rest += if at == 0 { piece } else { piece.cut(')').1 else panic("a house has no place") }
+  }
+
+  rest
+}
+
+// Moving the households changes the answer or leaves none, so a hint at it would change too.
+test "the sheet shows no part of the answer" {
+  puzzle = reader.each_puzzle()
+  all_lots = puzzle.town.shape.all_lots()
+  var rng = random.new(1), purple: u64 = 0
+  for lot in rng.sample(lots.list(all_lots), puzzle.households.purple.count_ones()) {
+    purple |= lots.only(lot)
+  }
+
+  moved = Households { purple, gold: all_lots ^ purple }
+  expect moved != puzzle.households
+  expect without_house_places(draw(puzzle.town, moved, ""))
+    == without_house_places(draw(puzzle.town, puzzle.households, ""))
 }
