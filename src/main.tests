@@ -1,5 +1,5 @@
 // These tests run the real main on a simulated machine.
-import server/scenarios { CommandResult, read_file, run_command }
+import server/scenarios { CommandResult, read_file, run_command, write_file }
 
 fn with_tool(scene: fn()) {
   scenarios.run(main, autostart: false, files: [("notes", "not a folder")], scene)
@@ -38,5 +38,41 @@ test "a page that can't be saved is reported" with scenarios {
   with_tool(() => {
     result = run_command("--size 3 --out notes")
     expect result.exit_code == 1 and result.stdout == "" and result.stderr.contains("notes")
+  })
+}
+
+test "the default is five districts of five with two rivers, in the current folder" with scenarios {
+  with_tool(() => {
+    expect run_command("--seed 3")
+      == CommandResult { stdout: "./town-5x5-r2-3-key.svg\n./town-5x5-r2-3-sheet.svg\n" }
+  })
+}
+
+test "saving a puzzle again replaces its own pages, and no other puzzle's" with scenarios {
+  other = each(
+    "--districts 5 --size 3 --rivers 1 --seed 7",
+    "--districts 3 --size 3 --rivers 1 --seed 7",
+    "--districts 3 --size 5 --rivers 2 --seed 7",
+    "--districts 3 --size 5 --rivers 1 --seed 8",
+  )
+  options = "--districts 3 --size 5 --rivers 1 --seed 7"
+  pages = ["town-3x5-r1-7-key.svg", "town-3x5-r1-7-sheet.svg"]
+  with_tool(() => {
+    for page in pages { write_file(page, "old") }
+    expect run_command(other).exit_code == 0
+    for page in pages { expect read_file(page) == "old" }
+
+    expect run_command(options).exit_code == 0
+    for page in pages {
+      expect (read_file(page) else "").contains(">districts {options}<")
+    }
+  })
+}
+
+test "a sheet isn't saved without its key" with scenarios {
+  scenarios.run(main, autostart: false, files: [("town-5x3-r2-1-key.svg/in the way", "")], () => {
+    result = run_command("--size 3 --seed 1")
+    expect result.exit_code == 1 and result.stderr.contains("key.svg")
+    expect read_file("town-5x3-r2-1-sheet.svg") is none
   })
 }
