@@ -5,7 +5,7 @@ import ./key
 import ./model { Home }
 import ./patches
 import ./reader { between, numbers }
-import ./rivers { RiverCount }
+import ./rivers { Corner, RiverCount, Stretch }
 import ./shape { Shape }
 import ./town { Town }
 
@@ -122,4 +122,11 @@ test "so does the patch of any other district" (shape: Shape, count: RiverCount,
   for district in rng.sample(town.possible_districts(), 30) {
     expect_patches(patches.draw(town, households, [district]).text(), town, [district])
   }
+}
+
+test "a patch leaves the water bare between two bridges that it crosses side by side" {
+  river = List.filled_by(3, y => Stretch(Corner { x: 1, y }, Corner { x: 1, y: y + 1 }, y < 2))
+  town = Town { shape: Shape { districts: 3, district_size: 4 }, rivers: [river] }
+  households = Households { purple: 0, gold: town.shape.all_lots() }
+  expect_patches(patches.draw(town, households, [0x03_03]).text(), town, [0x03_03])
 }
