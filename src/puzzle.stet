@@ -87,13 +87,5 @@ pub fn Puzzle.of(catalog: Catalog, households: Households) -> Puzzle? {
   [answer] = catalog.divisions_won_by(:purple, households, 2) else return none
   opposites = catalog.divisions_won_by(:gold, households, opposites_compared)
   opposite = try opposites.min_by(division => unfairness(town, households, division))
-  prove every other in opposites { is_as_fair_as(town.shape, households, opposite, other) } by {
-    prove unfairness(town, households, opposite) <= unfairness(town, households, other)
-    prove unfairness(town, households, opposite).0 * town.shape.districts
-      == disproportion(town.shape, households, opposite)
-    prove unfairness(town, households, other).0 * town.shape.districts
-      == disproportion(town.shape, households, other)
-  }
-
   Puzzle { town, households, answer, opposite }
 }

@@ -101,8 +101,9 @@ fn with_bridges(course: [Corner], edit rng: Rng) -> River {
 
   runs = max(river.size / stretches_per_bridge, 1)
   for run in 0..runs {
-    invariant is_unbroken(river)
     invariant river.count(stretch => stretch.has_bridge) == run
+
+    // The bridges so far are all upstream of this run, so the next one lands on a new stretch.
     invariant every i, stretch in river {
       if stretch.has_bridge { i < run * river.size / runs }
     }

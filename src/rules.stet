@@ -84,11 +84,7 @@ pub proof fn wins_are_what_meets_the_goal(
 
   area = town.shape.all_lots()
   town.shape.has_a_lot_for_each_household()
-  if divides(town, area, districts) {
-    every_division_is_a_cut(town, area, districts)
-    districts_are_equal_and_connected(town, area, districts)
-    prove districts.size == town.shape.districts
-  }
+  if divides(town, area, districts) { every_division_is_a_cut(town, area, districts) }
 
   if is_cut(town, area, districts) {
     every_cut_is_a_division(town, area, districts)

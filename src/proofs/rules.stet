@@ -28,7 +28,6 @@ proof fn every_cut_is_a_division(town: Town, area: Lots, districts: [Lots]) {
   decreases districts.size
 
   if lots.first(area) is some(first) {
-    prove districts.count(district => lots.has(district, first)) == 1
     if districts.find_where(district => lots.has(district, first)) is some(holder) {
       cut_without(town, area, districts, holder)
       prove lots.first(districts[holder]) == first
@@ -40,9 +39,6 @@ proof fn every_cut_is_a_division(town: Town, area: Lots, districts: [Lots]) {
       town.districts_are_the_walkable_areas(districts[at])
       prove can_come_first(town, area, districts[at])
       every_cut_is_a_division(town, lots.without(area, districts[at]), districts.without(at))
-      rest = in_order(lots.without(area, districts[at]), districts.without(at))
-      prove in_order(area, districts) == [districts[at]] + rest
-      prove in_order(area, districts)[1..] == rest
     }
   } else if districts.size > 0 {
     cut_without(town, area, districts, 0)

@@ -24,14 +24,11 @@ proof fn walk_extends(town: Town, inner: Lots, area: Lots, from: Lot, to: Lot, a
         and (not town.joins(added, to) or town.can_walk(area, from, added))
     }
   } by {
-    walk_shows_way(town, area, walk, from, to)
     if town.joins(added, from) {
       walk_shows_way(town, area, Walk { lots: [added] + walk.lots }, added, to)
     }
 
     if town.joins(added, to) {
-      only_water_parts_neighbors(town, added, to)
-      only_water_parts_neighbors(town, to, added)
       walk_shows_way(town, area, Walk { lots: walk.lots + [added] }, from, added)
     }
   }
@@ -55,7 +52,6 @@ proof fn piece_extends(town: Town, area: Lots, added: Lot) {
       prove lots.has(rest, neighbor) and lots.has(town.neighbors(added), neighbor)
       start = if from == added { neighbor } else { from }
       end = if to == added { neighbor } else { to }
-      prove lots.has(rest, start) and lots.has(rest, end)
       walk_extends(town, rest, area, start, end, added)
     }
   }
@@ -98,7 +94,6 @@ proof fn walk_leaves(town: Town, built: Lots, area: Lots, walk: [Lot], from: Lot
     only_water_parts_neighbors(town, inside, outside)
     only_water_parts_neighbors(town, outside, inside)
     prove lots.has(built, inside) and lots.has(town.neighbors(outside), inside)
-    prove lots.has(area, outside) and town.can_add(built, outside)
   }
 }
 
@@ -119,8 +114,6 @@ proof fn one_piece_is_connected(town: Town, area: Lots, built: Lots, size: Int) 
       } by {
         walk_leaves(town, built, area, walk.lots, from, to)
       }
-    } else {
-      prove town.can_add(built, to)
     }
 
     prove town.can_grow(built, area)
@@ -131,7 +124,6 @@ proof fn one_piece_is_connected(town: Town, area: Lots, built: Lots, size: Int) 
     } by {
       lots.adding_is_undone(built, lot)
       lots.adding_stays_within(built, lot, area)
-      prove town.is_connected(built | lots.only(lot), size + 1)
       one_piece_is_connected(town, area, built | lots.only(lot), size + 1)
     }
   } else {
