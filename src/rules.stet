@@ -49,9 +49,10 @@ pub spec fn meets_goal(
   households: Households,
   districts: [Lots],
 ) -> Bool {
-  rival: Party = if party is :purple { :gold } else { :purple }
+  (purple, gold) = (households.purple, households.gold)
+  (ours, theirs) = if party is :purple { (purple, gold) } else { (gold, purple) }
   won = districts.count(
-    district => households.votes(party, district) > households.votes(rival, district)
+    district => (ours & district).count_ones() > (theirs & district).count_ones()
   )
   is_cut(town, town.shape.all_lots(), districts) and 2 * won > districts.size
 }
