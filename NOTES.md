@@ -11,6 +11,8 @@
 5. The party that wins the puzzle really has fewer households.
 6. In the key's other division, the larger party wins most districts.
 7. The sheet and the key show the town that was solved, and the key's counts are right.
+8. The sheet shows no part of the answer.
+9. The command at the foot of a page makes the same town in every later version, since that's how a printed sheet gets its key.
 
 ## Other rules
 - The map is a rectangle whose sides are the number of districts and their size, with the longer one across. "Small" is taken to mean at most 7 by 7.
