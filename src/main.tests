@@ -34,6 +34,18 @@ test "a town that can't be made is refused" with scenarios {
   })
 }
 
+// Of the first 100,000 seeds for this town, this is the only one whose 1,000 maps all fail.
+test "a seed that makes no puzzle is reported, and nothing is saved" with scenarios {
+  with_tool(() => {
+    expect run_command("--districts 3 --size 3 --rivers 3 --seed 89761") == CommandResult {
+      exit_code: 1,
+      stderr: "districts: found no puzzle for seed 89761. Try another\n",
+    }
+
+    for page in ["key", "sheet"] { expect read_file("town-3x3-r3-89761-{page}.svg") is none }
+  })
+}
+
 test "a page that can't be saved is reported" with scenarios {
   with_tool(() => {
     result = run_command("--size 3 --out notes")
