@@ -57,6 +57,12 @@ pub fn make(recipe: Recipe) -> Puzzle {
     result.town.shape == recipe.shape and result.town.rivers.size == recipe.rivers
   }
 
+  claim if succeeds {
+    every river in result.town.rivers {
+      rivers.is_unbroken(river) and rivers.has_its_bridges(river)
+    }
+  }
+
   claim (fails Failure.minority_cannot_win) == (recipe.shape.minority_size() is none)
 
   shape = recipe.shape

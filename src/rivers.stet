@@ -28,12 +28,12 @@ pub fn Stretch.new(from: Corner, to: Corner, has_bridge: Bool) -> Stretch {
 // The stretches are in order, going downstream.
 pub type River = List<Stretch>
 
-spec fn is_unbroken(river: [Stretch]) -> Bool {
+pub spec fn is_unbroken(river: [Stretch]) -> Bool {
   every at in 1..river.size { river[at - 1].to == river[at].from }
 }
 
 // There's a bridge for every three stretches, and at least one.
-spec fn has_its_bridges(river: [Stretch]) -> Bool {
+pub spec fn has_its_bridges(river: [Stretch]) -> Bool {
   river.count(stretch => stretch.has_bridge) == max(river.size / 3, 1)
 }
 
