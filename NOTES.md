@@ -1,7 +1,10 @@
 # Notes
 
 ## Open questions
-- Does "wins most of them" mean more than half of all the districts, or only more than the other party wins? They differ when districts are tied. The program takes more than half, so 3 won, 2 lost and 1 tied doesn't meet the goal. The sheet prints the number to win.
+- Does "wins most of them" mean more than half of all the districts, or only more than the other party wins? They differ when districts are tied. The program takes more than half, so 3 won, 2 lost and 1 tied doesn't meet the goal. The sheet prints the number to win, but the key just says "The only way that Purple wins". Under the other reading, nearly every puzzle of 6 districts of 6, and many of 7 of 4, has more answers: 6 of 6 with 2 rivers and seed 1 has 73 more.
+- May a district have an unbridged stretch of river inside it, if it's joined some other way? The program allows that, and about 7 in 10 answers for the default town need it, as seed 1's does. The sheet only says "A district can cross a river only at a bridge", so a student who takes that to forbid it finds no answer. A line on the sheet would settle it. Forbidding it would change the towns that seeds make.
+- Should the key's second division be the nearest to proportional of all? It's picked from the first 20,000 found. For 7 districts of 6 with no river, about half of the keys give Purple 2 districts where 3 is nearest, and for seed 1001 a division with 3 exists. A wider search would change some keys, but no town.
+- Should every river block something? A side river can be one square long, with its bridge on it. That happens in over half of the default-size towns with 3 rivers, and in all of those tried of 3 districts of 3 with 2 or 3. Ruling it out would change the towns that seeds make.
 
 ## Rules that must always hold
 1. Every household lies in exactly one district, and all districts are the same size.
