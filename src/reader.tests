@@ -111,3 +111,8 @@ pub fn expect_town(map: Str, puzzle: Puzzle) {
     expect numbers(between(bridge, "rotate(", ")")[0]) == [turns[at]]
   }
 }
+
+// Returns the words of each piece of text, in the order in which they're drawn.
+pub fn wording(page: Str) -> List<Text> {
+  between(page, "<text", "</text>").map(text => text.cut('>').1 else panic("an unfinished tag"))
+}

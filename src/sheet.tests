@@ -5,23 +5,39 @@ import ./model
 import ./reader { between, numbers }
 import ./shape { Shape }
 
-test "the sheet shows the puzzle's town and its goal" {
+test "the sheet shows the puzzle's town" {
   puzzle = reader.each_puzzle()
   page = draw(puzzle.town, puzzle.households, "how to make it again")
   reader.expect_page(page, "how to make it again")
   [map] = reader.maps(page) else panic("expected one map")
   reader.expect_town(map, puzzle)
+}
 
+// These are the rules that model.tests solves by. If their meaning changes, so must the puzzles.
+test "the sheet states its goal and the rules that it was solved by, and nothing else" {
+  puzzle = reader.each_puzzle()
   Shape { districts, district_size } = puzzle.town.shape
-  expect page.contains("{districts} districts of {district_size} households")
-  expect page.contains(
-    "Purple, the smaller party, wins at least {[2, 3, 3, 4, 4][districts - 3]} of them"
-  )
-  expect page.contains("only at a bridge") == (puzzle.town.rivers.size > 0)
-
   purple = model.homes_in(puzzle.households.purple).size
-  expect page.contains("Purple: {purple} households")
-  expect page.contains("Gold: {districts * district_size - purple} households")
+  var expected: List<Text> = [
+    "Draw the Voting Districts",
+    "Name",
+    "Cut the town into {districts} districts of {district_size} households,",
+    "so that Purple, the smaller party, wins at least {[2, 3, 3, 4, 4][districts - 3]} of them.",
+    "• Every household goes in exactly one district.",
+    "• A district is one piece: its squares join along their sides, not just at corners.",
+  ]
+  if puzzle.town.rivers.size > 0 {
+    expected += ["• A district can cross a river only at a bridge."]
+  }
+
+  expected += [
+    "• The party with more households in a district wins it. A tie counts for neither.",
+    "Purple: {purple} households",
+    "Gold: {districts * district_size - purple} households",
+    "There is exactly one way. Once you find it, ask: is it fair?",
+    "how to make it again",
+  ]
+  expect reader.wording(draw(puzzle.town, puzzle.households, "how to make it again")) == expected
 }
 
 test "in the legend, each party's name stands just right of its own house" {
