@@ -1,7 +1,7 @@
 import random
 import ./lots
 import ./maker { Recipe }
-import ./model
+import ./model { Home }
 import ./reader { between, numbers }
 import ./shape { Shape }
 
@@ -74,4 +74,15 @@ test "the sheet shows no part of the answer" {
   expect moved != puzzle.households
   expect without_house_places(draw(puzzle.town, moved, ""))
     == without_house_places(draw(puzzle.town, puzzle.households, ""))
+}
+
+test "the sheet allows the river that runs through district E of seed 1's answer" {
+  shape = Shape { districts: 5, district_size: 5 }
+  puzzle = maker.make(Recipe { shape, rivers: 2, seed: 1 })
+  (west, east) = (Home { x: 3, y: 4 }, Home { x: 4, y: 4 })
+  district = model.homes_in(puzzle.answer[4])
+  expect district.has(west) and district.has(east) and not model.can_step(puzzle.town, west, east)
+  expect reader.wording(draw(puzzle.town, puzzle.households, "")).has(
+    "• A river may run through a district, if all its squares still join by land or by bridge."
+  )
 }
