@@ -31,6 +31,13 @@ pub fn can_step(town: Town, a: Home, b: Home) -> Bool {
   true
 }
 
+// Two of the homes face each other across water, with no bridge between them.
+pub fn has_river_inside(town: Town, homes: [Home]) -> Bool {
+  homes.any(a => homes.any(b => {
+    (a.x - b.x).abs() + (a.y - b.y).abs() == 1 and not can_step(town, a, b)
+  }))
+}
+
 pub fn is_connected(town: Town, homes: [Home]) -> Bool {
   var reached: List<Home> = [homes[0]]
   while homes.first_where(home => {
