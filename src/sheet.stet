@@ -9,7 +9,13 @@ fn rules(town: Town) -> List<Text> {
     "Every household goes in exactly one district.",
     "A district is one piece: its squares join along their sides, not just at corners.",
   ]
-  if not town.rivers.is_empty() { lines.push("A district can cross a river only at a bridge.") }
+  if not town.rivers.is_empty() {
+    lines.push("A district can cross a river only at a bridge.")
+    lines.push(
+      "A river may run through a district, if all its squares still join by land or by bridge."
+    )
+  }
+
   lines.push("The party with more households in a district wins it. A tie counts for neither.")
   lines
 }
@@ -30,7 +36,8 @@ pub fn draw(town: Town, households: Households, caption: Str) -> Text {
     bullets.push("<text x='60' y='{192 + 24 * at}'>• {rule}</text>\n")
   }
 
-  frame = Frame { x: 60, y: 290, width: 730, height: 620 }
+  map_top = if town.rivers.is_empty() { 290 } else { 314 }
+  frame = Frame { x: 60, y: map_top, width: 730, height: 910 - map_top }
   body: Html = """
     <text x="555" y="85" font-size="15">Name</text><path d="M602 87H790" stroke="#2b2b33"/>
     <g font-size="20" font-weight="bold" fill="#63339c">

@@ -27,7 +27,10 @@ test "the sheet states its goal and the rules that it was solved by, and nothing
     "• A district is one piece: its squares join along their sides, not just at corners.",
   ]
   if puzzle.town.rivers.size > 0 {
-    expected += ["• A district can cross a river only at a bridge."]
+    expected += [
+      "• A district can cross a river only at a bridge.",
+      "• A river may run through a district, if all its squares still join by land or by bridge.",
+    ]
   }
 
   expected += [
@@ -85,4 +88,13 @@ test "the sheet allows the river that runs through district E of seed 1's answer
   expect reader.wording(draw(puzzle.town, puzzle.households, "")).has(
     "• A river may run through a district, if all its squares still join by land or by bridge."
   )
+}
+
+test "it says so too when the answer has no river inside a district, so that's no hint" {
+  shape = Shape { districts: 5, district_size: 5 }
+  puzzle = maker.make(Recipe { shape, rivers: 1, seed: 1 })
+  expect not puzzle.answer.any(
+    district => model.has_river_inside(puzzle.town, model.homes_in(district))
+  )
+  expect draw(puzzle.town, puzzle.households, "").contains("A river may run through a district")
 }
