@@ -66,3 +66,13 @@ test "a tied district's row names neither party" {
 
   expect count_rows(puzzle, [tied])[1] == Row { cells: ["A", "2", "2", "Tie"], fill: "#e4e4e4" }
 }
+
+test "the key says why 3 to 2 with one tied doesn't win 6 districts of 6" {
+  shape = Shape { districts: 6, district_size: 6 }
+  words = reader.wording(draw(maker.make(Recipe { shape, rivers: 2, seed: 1 }), ""))
+  expect words.has("The only way that Purple wins 4 or more")
+  expect words.has("One way that Gold wins 4 or more")
+  expect words.has(
+    "A tie counts for neither party. Beating Gold with fewer than 4 districts doesn't meet the goal."
+  )
+}
