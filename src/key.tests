@@ -76,3 +76,28 @@ test "the key says why 3 to 2 with one tied doesn't win 6 districts of 6" {
     "A tie counts for neither party. Beating Gold with fewer than 4 districts doesn't meet the goal."
   )
 }
+
+test "the key gives the number to win, and speaks of ties just when a district can be tied" {
+  puzzle = reader.each_puzzle()
+  Shape { districts, district_size } = puzzle.town.shape
+  to_win = [2, 3, 3, 4, 4][districts - 3]
+  page = draw(puzzle, "")
+  var expected: List<Text> = [
+    "Draw the Voting Districts: Key",
+    "Nobody moved, and nobody changed their vote. Only the boundaries differ.",
+  ]
+  if district_size is 4 | 6 {
+    expected.push(
+      "A tie counts for neither party. Beating Gold with fewer than {to_win} districts"
+        + " doesn't meet the goal."
+    )
+  }
+
+  expect reader.wording(page.cut_text(`class="panel"`).0) == expected
+  headings = between(page, `class="panel"`, `class="panel"`).map(panel => {
+    reader.wording(panel).first_where(text => text.contains(" wins")) else panic("no heading")
+  })
+
+  expect headings
+    == ["The only way that Purple wins {to_win} or more", "One way that Gold wins {to_win} or more"]
+}

@@ -1,4 +1,6 @@
-// Solves a puzzle as a careful pupil would, by what the sheet's words allow and no more.
+// Solves a puzzle as a careful pupil would, by what the sheet's words allow and no more, and holds
+// the key's words to what the pupil could hand in.
+import ./key
 import ./lots { Lots }
 import ./model
 import ./puzzle { Puzzle }
@@ -73,4 +75,25 @@ test "a pupil who follows the sheet's words finds exactly one answer, and it's t
   found = reading.divisions_to_try(puzzle)
     .filter(division => seats(puzzle.households.purple, division) >= reading.to_win)
   expect found == [puzzle.answer]
+}
+
+// A heading that gives no number just says that its party wins more districts than the other.
+fn fits(heading: Str, ours: Lots, theirs: Lots, division: Division) -> Bool {
+  match numbers(heading) {
+    [to_win] => seats(ours, division) >= to_win
+    else => seats(ours, division) > seats(theirs, division)
+  }
+}
+
+test "the key's headings are true as written, and give the sheet's number to win" {
+  set_time_limit(120s)
+  puzzle = reader.each_puzzle()
+  reading = read_sheet(puzzle)
+  (purple, gold) = (puzzle.households.purple, puzzle.households.gold)
+  [only_way, one_way] = reader.wording(key.draw(puzzle, "")).filter(text => text.contains(" way "))
+    else panic("expected two headings")
+  tried = reading.divisions_to_try(puzzle)
+  expect tried.filter(division => fits(only_way, purple, gold, division)) == [puzzle.answer]
+  expect fits(one_way, gold, purple, puzzle.opposite)
+  expect numbers(only_way) == [reading.to_win] and numbers(one_way) == [reading.to_win]
 }
