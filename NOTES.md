@@ -1,7 +1,6 @@
 # Notes
 
 ## Open questions
-- Does "wins most of them" mean more than half of all the districts, or only more than the other party wins? They differ when districts are tied. The program takes more than half, so 3 won, 2 lost and 1 tied doesn't meet the goal. The sheet prints the number to win, but the key just says "The only way that Purple wins". Under the other reading, nearly every puzzle of 6 districts of 6, and many of 7 of 4, has more answers: 6 of 6 with 2 rivers and seed 1 has 73 more.
 - Should the key's second division be the nearest to proportional of all? It's picked from the first 20,000 found. For 7 districts of 6 with no river, about half of the keys give Purple 2 districts where 3 is nearest, and for seed 1001 a division with 3 exists. A wider search would change some keys, but no town.
 - Should every river block something? A side river can be one square long, with its bridge on it. That happens in over half of the default-size towns with 3 rivers, and in all of those tried of 3 districts of 3 with 2 or 3. Ruling it out would change the towns that seeds make.
 
@@ -16,8 +15,10 @@
 8. The sheet shows no part of the answer, and its words give no hint at it.
 9. The command at the foot of a page makes the same town in every later version, since that's how a printed sheet gets its key.
 10. A pupil who follows the sheet's words finds exactly one answer, and it's the key's.
+11. The key and the sheet give the same number to win.
 
 ## Other rules
+- "Most" means more than half of all the districts, so 3 won, 2 lost and 1 tied doesn't meet the goal. Both of the key's headings give that number. When the district size is even, and only then, the key also says that a tie counts for neither party, and that beating Gold with fewer districts isn't enough.
 - The map is a rectangle whose sides are the number of districts and their size, with the longer one across. "Small" is taken to mean at most 7 by 7.
 - Purple gets one household more than the fewest that could win, unless it would then no longer be smaller.
 - The first river runs from top to bottom, and the others flow into it from the sides. Each has a bridge for every three squares of its length, and at least one.

@@ -6,9 +6,9 @@ import ./lots { Lots }
 import ./patches
 import ./puzzle { Puzzle }
 import ./rules { Division }
+import ./shape { Shape }
 
 const panel_width = 460
-const map_top = 190
 const table_bottom = 780
 const row_height = 23
 
@@ -52,7 +52,16 @@ fn Row.draw(self, top: Int) -> Html {
     """
 }
 
+fn note_on_ties(shape: Shape) -> Html {
+  if not shape.allows_ties() { return "" }
+  """
+    <text x="60" y="137">A tie counts for neither party. Beating Gold with fewer than {shape.seats_to_win()} districts doesn't meet the goal.</text>
+    """
+}
+
 fn panel(puzzle: Puzzle, heading: Str, division: Division, left: Int) -> Html {
+  // The note on ties takes a line above the panels.
+  map_top = if puzzle.town.shape.allows_ties() { 214 } else { 190 }
   rows = count_rows(puzzle, division)
   table_top = table_bottom - rows.size * row_height
   counts = List.filled_by(rows.size, at => rows[at].draw(table_top + at * row_height))
@@ -71,10 +80,14 @@ fn panel(puzzle: Puzzle, heading: Str, division: Division, left: Int) -> Html {
 
 // `caption` says how to make this puzzle again.
 pub fn draw(puzzle: Puzzle, caption: Str) -> Text {
+  to_win = puzzle.town.shape.seats_to_win()
+  purple_heading = "The only way that Purple wins {to_win} or more"
+  gold_heading = "One way that Gold wins {to_win} or more"
   body: Html = """
     <text x="60" y="113">Nobody moved, and nobody changed their vote. Only the boundaries differ.</text>
-    {panel(puzzle, "The only way that Purple wins", puzzle.answer, 60)}
-    {panel(puzzle, "One way that Gold wins", puzzle.opposite, 580)}
+    {note_on_ties(puzzle.town.shape)}
+    {panel(puzzle, purple_heading, puzzle.answer, 60)}
+    {panel(puzzle, gold_heading, puzzle.opposite, 580)}
     <text x="550" y="806" text-anchor="middle" font-size="12" fill="#666">{caption}</text>
     """
   drawing.page("Draw the Voting Districts: Key", 1100, 850, body)

@@ -13,6 +13,7 @@ pub fn Shape.height(self) -> Side { min(@districts, @district_size) }
 pub fn Shape.household_count(self) -> Size { @districts * @district_size }
 pub fn Shape.seats_to_win(self) -> Size { most_of(@districts) }
 pub fn Shape.votes_to_win(self) -> Size { most_of(@district_size) }
+pub fn Shape.allows_ties(self) -> Bool { @district_size % 2 == 0 }
 
 pub fn Shape.all_lots(self) -> Lots {
   claim every lot: Lot {
