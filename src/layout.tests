@@ -1,8 +1,10 @@
 // Judges where things are on the pages.
 import ./key
+import ./maker { Recipe }
 import ./marks { Area, Mark }
 import ./puzzle { Puzzle }
 import ./reader
+import ./shape { Shape }
 import ./sheet
 
 const longest_caption = "districts --districts 7 --size 7 --rivers 3 --seed 18446744073709551615"
@@ -39,4 +41,13 @@ test "text stays inside the margins, and overlaps no map, table or other text" {
       expect (text.words, hits) == (text.words, [])
     }
   }
+}
+
+test "a river ends at the border of the sheet's map, for 5 districts of 6 with seed 7" {
+  puzzle =
+    maker.make(Recipe { shape: Shape { districts: 5, district_size: 6 }, rivers: 3, seed: 7 })
+  map = marks.on(sheet.draw(puzzle.town, puzzle.households, "")).filter(mark => mark.group == "map")
+  water = map.first_where(mark => mark.tag.contains(`class="rivers"`)) else panic("no river")
+  border = map[map.size - 1]
+  expect border.area.top <= water.area.top and water.area.bottom <= border.area.bottom
 }
