@@ -51,3 +51,22 @@ test "a river ends at the border of the sheet's map, for 5 districts of 6 with s
   border = map[map.size - 1]
   expect border.area.top <= water.area.top and water.area.bottom <= border.area.bottom
 }
+
+// White counts too, since what it's painted over can show at its edge.
+test "a map paints nothing outside its border, and cuts off nothing inside it" {
+  set_time_limit(120s)
+  puzzle = reader.each_puzzle()
+  for map in pages_of(puzzle).flat_map(page => reader.maps(page)) {
+    painted = marks.on("<svg{map}</svg>")
+    border = painted[painted.size - 1]
+    expect border.tag.starts_with("rect ") and border.tag.contains(`stroke-width="3"`)
+
+    // The border's line is 3 wide, and lies half outside the town.
+    scale = (border.area.right - border.area.left) / F64(100 * puzzle.town.shape.width() + 3)
+    land = border.area.shrunk(3.0 * scale)
+    for mark in painted {
+      expect border.area.holds(mark.area)
+      if mark.window is some(window) { expect window.holds(land) }
+    }
+  }
+}

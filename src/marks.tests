@@ -13,6 +13,10 @@ pub fn Area.overlaps(self, other: Area) -> Bool {
   @left < other.right and other.left < @right and @top < other.bottom and other.top < @bottom
 }
 
+pub fn Area.shrunk(self, by: F64) -> Area {
+  Area { left: @left + by, top: @top + by, right: @right - by, bottom: @bottom - by }
+}
+
 fn Area.cut_to(self, window: Area?) -> Area {
   limit = window else return self
   Area {
@@ -24,7 +28,8 @@ fn Area.cut_to(self, window: Area?) -> Area {
 }
 
 // `words` is none for a shape. `group` is "map" or "row", if it's part of a map or a table's row.
-pub data Mark { tag: Text, words: Text?, group: Text?, area: Area }
+// `window` is where it can show at all, and `area` is already cut to that.
+pub data Mark { tag: Text, words: Text?, group: Text?, window: Area?, area: Area }
 
 // What an element inherits. `across` is where its unit step to the right goes on the page.
 data Pen {
@@ -176,13 +181,13 @@ pub fn on(page: Str) -> List<Mark> {
     tag = written.replace("'", `"`)
     pen = pens[pens.size - 1].inside(tag)
     if tag.starts_with("text ") {
-      marks.push(Mark { tag, words, group: pen.group, area: pen.text_area(tag, words) })
+      marks.push(Mark { tag, words, group: pen.group, window: pen.window, area: pen.text_area(tag, words) })
     }
 
     if not tag.ends_with("/") {
       pens.push(pen)
     } else if attribute(tag, "d") != "" {  // A town with no river has an empty path for it.
-      marks.push(Mark { tag, words: none, group: pen.group, area: pen.shape_area(tag) })
+      marks.push(Mark { tag, words: none, group: pen.group, window: pen.window, area: pen.shape_area(tag) })
     }
   }
 
