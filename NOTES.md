@@ -24,5 +24,7 @@
 - The first river runs from top to bottom, and the others flow into it from the sides. Each has a bridge for every three squares of its length, and at least one.
 - A district may hold households that face each other across a river, if it joins them some other way. Every sheet with a river says so, whether or not its answer needs it, right after the rule on bridges. A sheet with no river has neither rule.
 - The key's second division is the one nearest to proportional, and then the most compact, among the first 20,000 found that Gold wins.
+- Nothing shows outside a map's border, on either page.
+- Text stays 0.6 inch from a page's sides and top and 0.4 inch from its foot, and overlaps no map, table or other text.
 - The program gives up on a seed after 1,000 maps.
 - Saving a puzzle again replaces its own two files, and never another puzzle's.

@@ -95,7 +95,8 @@ fn ground(town: Town) -> List<Html> {
 }
 
 // Draws the town in the middle of the frame. `overlay` goes above the land and below the houses.
-// A white margin hides the rivers' round ends where they leave the town.
+// The inner <svg> cuts off the rivers' round ends under the border. Painting over them wouldn't do,
+// since a browser lets a hairline show at the paint's edge.
 pub fn map(town: Town, households: Households, frame: Frame, overlay: Html) -> Html {
   (width, height) = (town.shape.width() * lot_size, town.shape.height() * lot_size)
   var houses = List<Html>()
@@ -107,8 +108,8 @@ pub fn map(town: Town, households: Households, frame: Frame, overlay: Html) -> H
     <svg class="map" x="{frame.x}" y="{frame.y}" width="{frame.width}" height="{frame.height}"
       viewBox="-2 -2 {width + 4} {height + 4}">
     <g fill="#f7faf1" stroke="#b9c6ab" stroke-width="1.2">{ground(town)}</g>
-    {water(town)}{overlay}{houses}
-    <path d="M-6 -6H{width + 6}V{height + 6}H-6Z" fill="none" stroke="#fff" stroke-width="12"/>
+    <svg width="{width}" height="{height}">{water(town)}</svg>
+    {overlay}{houses}
     <rect width="{width}" height="{height}" fill="none" stroke="#2b2b33" stroke-width="3"/>
     </svg>
     """

@@ -181,13 +181,25 @@ pub fn on(page: Str) -> List<Mark> {
     tag = written.replace("'", `"`)
     pen = pens[pens.size - 1].inside(tag)
     if tag.starts_with("text ") {
-      marks.push(Mark { tag, words, group: pen.group, window: pen.window, area: pen.text_area(tag, words) })
+      marks.push(Mark {
+        tag,
+        words,
+        group: pen.group,
+        window: pen.window,
+        area: pen.text_area(tag, words),
+      })
     }
 
     if not tag.ends_with("/") {
       pens.push(pen)
     } else if attribute(tag, "d") != "" {  // A town with no river has an empty path for it.
-      marks.push(Mark { tag, words: none, group: pen.group, window: pen.window, area: pen.shape_area(tag) })
+      marks.push(Mark {
+        tag,
+        words: none,
+        group: pen.group,
+        window: pen.window,
+        area: pen.shape_area(tag),
+      })
     }
   }
 

@@ -55,7 +55,11 @@ pub fn expect_page(page: Str, caption: Str) {
   expect open.is_empty() and page.starts_with("<svg ") and page.contains(">{caption}</text>")
 }
 
-pub fn maps(page: Str) -> List<Text> { between(page, `<svg class="map"`, "</svg>") }
+// A map has an <svg> of its own for the water, so it ends at the second closing tag.
+pub fn maps(page: Str) -> List<Text> {
+  between(page, `<svg class="map"`, `<svg class="map"`)
+    .map(rest => { rest.split_text("</svg>").list()[..2].join("</svg>") })
+}
 
 pub fn places(map: Str, class: Str) -> List<List<Int>> {
   between(map, "class=\"{class}\" transform=\"translate(", ")").map(place => numbers(place))

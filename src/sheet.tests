@@ -47,7 +47,7 @@ test "in the legend, each party's name stands just right of its own house" {
   shape = Shape { districts: 7, district_size: 4 }
   puzzle = maker.make(Recipe { shape, rivers: 2, seed: 1 })
   page = draw(puzzle.town, puzzle.households, "")
-  below_map = between(page, "</svg>", "</svg>")[0]
+  below_map = page.cut_text(reader.maps(page)[0]).1 else panic("no map")
   (party, label) = each(("purple", "Purple: 13 households"), ("gold", "Gold: 15 households"))
   [house] = reader.places(below_map, "house {party}") else panic("expected one house")
   [text] = between(below_map, "<text", "</text>").filter(text => text.ends_with(">{label}"))
