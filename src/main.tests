@@ -88,3 +88,30 @@ test "a sheet isn't saved without its key" with scenarios {
     expect read_file("town-5x3-r2-1-sheet.svg") is none
   })
 }
+
+test "the saved pages give their own puzzle's rules and number to win" with scenarios {
+  set_time_limit(120s)
+  (options, name, has_river, to_win, has_ties) = each(
+    ("--seed 1", "5x5-r2-1", true, 3, false),
+    ("--rivers 1 --seed 1", "5x5-r1-1", true, 3, false),
+    ("--districts 3 --size 3 --rivers 0 --seed 1", "3x3-r0-1", false, 2, false),
+    ("--districts 6 --size 6 --seed 1", "6x6-r2-1", true, 4, true),
+    ("--districts 5 --size 6 --rivers 3 --seed 7", "5x6-r3-7", true, 3, true),
+    ("--districts 7 --size 4 --seed 1", "7x4-r2-1", true, 4, true),
+    ("--districts 4 --size 5 --seed 1", "4x5-r2-1", true, 3, false),
+  )
+  with_tool(() => {
+    expect run_command(options)
+      == CommandResult { stdout: "./town-{name}-key.svg\n./town-{name}-sheet.svg\n" }
+
+    sheet_page = read_file("town-{name}-sheet.svg") else panic("no sheet")
+    expect sheet_page.contains("wins at least {to_win} of them")
+    expect sheet_page.contains("A district can cross a river only at a bridge.") == has_river
+    expect sheet_page.contains("A river may run through a district") == has_river
+
+    key_page = read_file("town-{name}-key.svg") else panic("no key")
+    expect key_page.contains("The only way that Purple wins {to_win} or more")
+    expect key_page.contains("One way that Gold wins {to_win} or more")
+    expect key_page.contains("Beating Gold with fewer than {to_win} districts") == has_ties
+  })
+}
