@@ -1,9 +1,5 @@
 # Notes
 
-## Open questions
-- Should the key's second division be the nearest to proportional of all? It's picked from the first 20,000 found. For 7 districts of 6 with no river, about half of the keys give Purple 2 districts where 3 is nearest, and for seed 1001 a division with 3 exists. A wider search would change some keys, but no town.
-- Should every river block something? A side river can be one square long, with its bridge on it. That happens in over half of the default-size towns with 3 rivers, and in all of those tried of 3 districts of 3 with 2 or 3. Ruling it out would change the towns that seeds make.
-
 ## Rules that must always hold
 1. Every household lies in exactly one district, and all districts are the same size.
 2. Every district is in one piece, and crosses a river only at a bridge.
