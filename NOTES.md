@@ -9,9 +9,13 @@
 6. In the key's other division, the larger party wins most districts.
 7. The sheet and the key show the town that was solved, and the key's counts are right.
 8. The sheet shows no part of the answer, and its words give no hint at it.
-9. The command at the foot of a page makes the same town in every later version, since that's how a printed sheet gets its key.
+9. The command at the foot of a page makes the same town in every later version, since that's how a printed sheet gets its key. On a page of answers, it makes the same set.
 10. A pupil who follows the sheet's words finds exactly one answer, and it's the key's.
 11. The key and the sheet give the same number to win.
+12. No two sheets in a set have the same answer.
+13. A puzzle's stated ways and level are true, and its level is the one asked for. A sheet shows neither.
+14. A puzzle's sheet and key are the same whether it's made alone or in a set.
+15. A run never leaves a sheet without its key, or a set's sheets without their answers.
 
 ## Other rules
 - "Most" means more than half of all the districts, so 3 won, 2 lost and 1 tied doesn't meet the goal. Both of the key's headings give that number. When the district size is even, and only then, the key also says that a tie counts for neither party, and that beating Gold with fewer districts isn't enough.
@@ -20,7 +24,12 @@
 - The first river runs from top to bottom, and the others flow into it from the sides. Each has a bridge for every three squares of its length, and at least one.
 - A district may hold households that face each other across a river, if it joins them some other way. Every sheet with a river says so, whether or not its answer needs it, right after the rule on bridges. A sheet with no river has neither rule.
 - The key's second division is the one nearest to proportional, and then the most compact, among the first 20,000 found that Gold wins.
-- Nothing shows outside a map's border, on either page.
+- Nothing shows outside a map's border, on any page.
+- A sheet and a key have "Town" and the seed in their top right corner.
+- A page of answers is upright, with two towns across and three down, read row by row. Its districts' letters are at least 7 points, even at 7 by 7.
+- A set's files ask the browser for no margins, so that it prints no header with the file's name, which has the level. If the margins are set wider, each page shrinks to fit.
 - Text stays 0.6 inch from a page's sides and top and 0.4 inch from its foot, and overlaps no map, table or other text.
 - The program gives up on a seed after 1,000 maps.
-- Saving a puzzle again replaces its own two files, and never another puzzle's.
+- A search that falls short says "found only 0 of 1 puzzles" without `--count`. If it found some, it suggests that count.
+- A size that no smaller party can win is refused as such, whatever the level.
+- Saving a puzzle or a set again replaces its own files, and never another's. If a save fails, the files before it stay.
