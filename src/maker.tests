@@ -8,7 +8,7 @@ fn unfairness_of(purple: [Home], division: [List<Home>]) -> (Int, Int) {
   (gap.abs(), division.sum(district => model.outline(district)))
 }
 
-test "by the model, a puzzle has one answer and the fairest opposite" {
+test "by the model, a puzzle has one answer, the fairest opposite and its stated ways" {
   (districts, district_size) = each((3, 3), (3, 5), (5, 3), (6, 3), (3, 6), (5, 4))
   shape = Shape { districts, district_size }
   made = make(Recipe { shape, rivers: each(0..4), seed: each(1, 2) })
@@ -18,6 +18,7 @@ test "by the model, a puzzle has one answer and the fairest opposite" {
   expect purple.size < gold.size and Set.of(purple + gold) == Set.of(homes)
 
   divisions = model.divisions(made.town, homes)
+  expect made.ways == :exactly(divisions.size)
   wins = divisions.filter(division => model.wins_most(purple, division))
   expect wins == [made.answer.map(model.homes_in)]
 

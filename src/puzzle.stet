@@ -6,6 +6,7 @@ import ./rules { Division }
 import ./search { Catalog }
 import ./shape { Shape }
 import ./town { Town }
+import ./ways { Ways }
 
 // A large town has millions of divisions that Gold wins, so the key picks from the first ones.
 const opposites_compared = 20_000
@@ -15,6 +16,7 @@ pub type Puzzle {
   pub readonly households: Households,
   pub readonly answer: Division,
   pub readonly opposite: Division,
+  pub readonly ways: Ways,
 }
   claim (@households.purple | @households.gold) == @town.shape.all_lots()
   claim @households.purple.count_ones() < @households.gold.count_ones()
@@ -87,5 +89,5 @@ pub fn Puzzle.of(catalog: Catalog, households: Households) -> Puzzle? {
   [answer] = catalog.divisions_won_by(:purple, households, 2) else return none
   opposites = catalog.divisions_won_by(:gold, households, opposites_compared)
   opposite = try opposites.min_by(division => unfairness(town, households, division))
-  Puzzle { town, households, answer, opposite }
+  Puzzle { town, households, answer, opposite, ways: Ways.of(catalog) }
 }

@@ -1,4 +1,4 @@
-// Finds the divisions of a town in which one party wins most of the districts.
+// Finds the divisions of a town: all of them, or those in which one party wins most districts.
 import ./election { Households, Party }
 import ./lots { Lot, Lots }
 import ./rules { Division }
@@ -130,4 +130,15 @@ pub fn Catalog.divisions_won_by(
   var dead_ends = Set<Task>()
   task = Task { area: @town.shape.all_lots(), seats: @town.shape.seats_to_win() }
   @solve(Race { households, party }, task, limit, edit dead_ends)
+}
+
+// Returns the town's divisions, whoever wins them, and stops once it has `limit`.
+pub fn Catalog.divisions(self, limit: Int) -> List<Division> {
+  require limit > 0
+
+  // With no seats to win, it doesn't matter who lives where.
+  area = @town.shape.all_lots()
+  race = Race { households: Households { purple: 0, gold: area }, party: :gold }
+  var dead_ends = Set<Task>()
+  @solve(race, Task { area, seats: 0 }, limit, edit dead_ends)
 }
