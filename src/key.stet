@@ -55,13 +55,13 @@ fn Row.draw(self, top: Int) -> Html {
 fn note_on_ties(shape: Shape) -> Html {
   if not shape.allows_ties() { return "" }
   """
-    <text x="60" y="137">A tie counts for neither party. Beating Gold with fewer than {shape.seats_to_win()} districts doesn't meet the goal.</text>
+    <text x="60" y="161">A tie counts for neither party. Beating Gold with fewer than {shape.seats_to_win()} districts doesn't meet the goal.</text>
     """
 }
 
 fn panel(puzzle: Puzzle, heading: Str, division: Division, left: Int) -> Html {
   // The note on ties takes a line above the panels.
-  map_top = if puzzle.town.shape.allows_ties() { 214 } else { 190 }
+  map_top = if puzzle.town.shape.allows_ties() { 238 } else { 214 }
   rows = count_rows(puzzle, division)
   table_top = table_bottom - rows.size * row_height
   counts = List.filled_by(rows.size, at => rows[at].draw(table_top + at * row_height))
@@ -80,11 +80,12 @@ fn panel(puzzle: Puzzle, heading: Str, division: Division, left: Int) -> Html {
 
 // `caption` says how to make this puzzle again.
 pub fn draw(puzzle: Puzzle, caption: Str) -> Text {
-  to_win = puzzle.town.shape.seats_to_win()
+  (to_win, ways) = (puzzle.town.shape.seats_to_win(), puzzle.ways)
   purple_heading = "The only way that Purple wins {to_win} or more"
   gold_heading = "One way that Gold wins {to_win} or more"
   body: Html = """
-    <text x="60" y="113">Nobody moved, and nobody changed their vote. Only the boundaries differ.</text>
+    <text x="60" y="113">Level: {ways.level().name}. The town can be cut in {ways.in_words()}, and just one meets the goal.</text>
+    <text x="60" y="137">Nobody moved, and nobody changed their vote. Only the boundaries differ.</text>
     {note_on_ties(puzzle.town.shape)}
     {panel(puzzle, purple_heading, puzzle.answer, 60)}
     {panel(puzzle, gold_heading, puzzle.opposite, 580)}

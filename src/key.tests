@@ -84,6 +84,8 @@ test "the key gives the number to win, and speaks of ties just when a district c
   page = draw(puzzle, "")
   var expected: List<Text> = [
     "Draw the Voting Districts: Key",
+    "Level: {puzzle.ways.level().name}. The town can be cut in {puzzle.ways.in_words()},"
+      + " and just one meets the goal.",
     "Nobody moved, and nobody changed their vote. Only the boundaries differ.",
   ]
   if district_size is 4 | 6 {
@@ -100,4 +102,16 @@ test "the key gives the number to win, and speaks of ties just when a district c
 
   expect headings
     == ["The only way that Purple wins {to_win} or more", "One way that Gold wins {to_win} or more"]
+}
+
+test "the key gives the town's level and ways" {
+  (side, rivers, seed, level, ways) = each(
+    (5, 2, 13, "easy", "9"),
+    (5, 2, 28, "medium", "10"),
+    (5, 2, 222, "hard", "50"),
+    (5, 0, 1, "hard", "over 1,000"),
+  )
+  shape = Shape { districts: side, district_size: side }
+  expect reader.wording(draw(maker.make(Recipe { shape, rivers, seed: u64(seed) }), ""))
+    .has("Level: {level}. The town can be cut in {ways} ways, and just one meets the goal.")
 }

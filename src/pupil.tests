@@ -77,6 +77,15 @@ test "a pupil who follows the sheet's words finds exactly one answer, and it's t
   expect found == [puzzle.answer]
 }
 
+test "the key's ways are the divisions that the sheet's words allow" {
+  set_time_limit(120s)
+  puzzle = reader.each_puzzle()
+  if puzzle.town.shape.household_count() > most_households_searched { return }
+  count = read_sheet(puzzle).divisions_to_try(puzzle).size
+  stated = between(key.draw(puzzle, ""), "can be cut in ", " ways")
+  expect stated == [if count > 1000 { "over 1,000" } else { count.with_commas() }]
+}
+
 // A heading that gives no number just says that its party wins more districts than the other.
 fn fits(heading: Str, ours: Lots, theirs: Lots, division: Division) -> Bool {
   match numbers(heading) {
