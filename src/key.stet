@@ -79,7 +79,7 @@ fn panel(puzzle: Puzzle, heading: Str, division: Division, left: Int) -> Html {
 }
 
 // `caption` says how to make this puzzle again.
-pub fn draw(puzzle: Puzzle, caption: Str) -> Text {
+pub fn draw(puzzle: Puzzle, seed: u64, caption: Str) -> Text {
   (to_win, ways) = (puzzle.town.shape.seats_to_win(), puzzle.ways)
   purple_heading = "The only way that Purple wins {to_win} or more"
   gold_heading = "One way that Gold wins {to_win} or more"
@@ -91,5 +91,5 @@ pub fn draw(puzzle: Puzzle, caption: Str) -> Text {
     {panel(puzzle, gold_heading, puzzle.opposite, 580)}
     <text x="550" y="806" text-anchor="middle" font-size="12" fill="#666">{caption}</text>
     """
-  drawing.page("Draw the Voting Districts: Key", 1100, 850, body)
+  drawing.page("Draw the Voting Districts: Key", "Town {seed}", 1100, 850, body)
 }

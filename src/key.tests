@@ -45,7 +45,7 @@ fn expect_panel(panel: Str, puzzle: Puzzle, division: Division) {
 
 test "the key shows both divisions, with the counts of the houses in them" {
   puzzle = reader.each_puzzle()
-  page = draw(puzzle, "how to make it again")
+  page = draw(puzzle, 17, "how to make it again")
   reader.expect_page(page, "how to make it again")
   panels = between(page, `class="panel"`, `class="panel"`)
   expect panels.size == 2 and panels[0].contains("Purple wins") and panels[1].contains("Gold wins")
@@ -69,7 +69,7 @@ test "a tied district's row names neither party" {
 
 test "the key says why 3 to 2 with one tied doesn't win 6 districts of 6" {
   shape = Shape { districts: 6, district_size: 6 }
-  words = reader.wording(draw(maker.make(Recipe { shape, rivers: 2, seed: 1 }), ""))
+  words = reader.wording(draw(maker.make(Recipe { shape, rivers: 2, seed: 1 }), 17, ""))
   expect words.has("The only way that Purple wins 4 or more")
   expect words.has("One way that Gold wins 4 or more")
   expect words.has(
@@ -81,9 +81,10 @@ test "the key gives the number to win, and speaks of ties just when a district c
   puzzle = reader.each_puzzle()
   Shape { districts, district_size } = puzzle.town.shape
   to_win = [2, 3, 3, 4, 4][districts - 3]
-  page = draw(puzzle, "")
+  page = draw(puzzle, 17, "")
   var expected: List<Text> = [
     "Draw the Voting Districts: Key",
+    "Town 17",
     "Level: {puzzle.ways.level().name}. The town can be cut in {puzzle.ways.in_words()},"
       + " and just one meets the goal.",
     "Nobody moved, and nobody changed their vote. Only the boundaries differ.",
@@ -112,6 +113,6 @@ test "the key gives the town's level and ways" {
     (5, 0, 1, "hard", "over 1,000"),
   )
   shape = Shape { districts: side, district_size: side }
-  expect reader.wording(draw(maker.make(Recipe { shape, rivers, seed: u64(seed) }), ""))
+  expect reader.wording(draw(maker.make(Recipe { shape, rivers, seed: u64(seed) }), 17, ""))
     .has("Level: {level}. The town can be cut in {ways} ways, and just one meets the goal.")
 }

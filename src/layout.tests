@@ -10,7 +10,11 @@ import ./sheet
 const longest_caption = "districts --districts 7 --size 7 --rivers 3 --seed 18446744073709551615"
 
 fn pages_of(puzzle: Puzzle) -> List<Text> {
-  [sheet.draw(puzzle.town, puzzle.households, longest_caption), key.draw(puzzle, longest_caption)]
+  seed = u64.max_value()
+  [
+    sheet.draw(puzzle.town, puzzle.households, seed, longest_caption),
+    key.draw(puzzle, seed, longest_caption),
+  ]
 }
 
 test "text stays inside the margins, and overlaps no map, table or other text" {
@@ -43,10 +47,20 @@ test "text stays inside the margins, and overlaps no map, table or other text" {
   }
 }
 
+test "the town's name is large and bold, at the top of both pages" {
+  shape = Shape { districts: 5, district_size: 5 }
+  page = each(pages_of(maker.make(Recipe { shape, rivers: 2, seed: 1 })))
+  [name] = marks.on(page).filter(mark => mark.words == "Town 18446744073709551615")
+    else panic("expected one name")
+  expect name.area.bottom < 100.0 and name.area.bottom - name.area.top > 20.0
+  expect name.tag.contains(`font-weight="bold"`)
+}
+
 test "a river ends at the border of the sheet's map, for 5 districts of 6 with seed 7" {
   puzzle =
     maker.make(Recipe { shape: Shape { districts: 5, district_size: 6 }, rivers: 3, seed: 7 })
-  map = marks.on(sheet.draw(puzzle.town, puzzle.households, "")).filter(mark => mark.group == "map")
+  map = marks.on(sheet.draw(puzzle.town, puzzle.households, 17, ""))
+    .filter(mark => mark.group == "map")
   water = map.first_where(mark => mark.tag.contains(`class="rivers"`)) else panic("no river")
   border = map[map.size - 1]
   expect border.area.top <= water.area.top and water.area.bottom <= border.area.bottom

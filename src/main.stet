@@ -32,8 +32,8 @@ fn save_pages(folder: Path, recipe: Recipe, puzzle: Puzzle) {
 
   // The key goes first, so that a failure never leaves a sheet without one.
   pages = [
-    ("{name}-key.svg", key.draw(puzzle, caption)),
-    ("{name}-sheet.svg", sheet.draw(puzzle.town, puzzle.households, caption)),
+    ("{name}-key.svg", key.draw(puzzle, seed, caption)),
+    ("{name}-sheet.svg", sheet.draw(puzzle.town, puzzle.households, seed, caption)),
   ]
   io.make_folders(folder)
   for (file_name, svg) in pages {

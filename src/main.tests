@@ -13,9 +13,9 @@ test "it saves the pages of the puzzle that the options name" with scenarios {
   with_tool(() => {
     expect run_command("{options} --out class")
       == CommandResult { stdout: "{name}-key.svg\n{name}-sheet.svg\n" }
-    expect read_file("{name}-key.svg") == key.draw(puzzle, "districts {options}")
+    expect read_file("{name}-key.svg") == key.draw(puzzle, 7, "districts {options}")
     expect read_file("{name}-sheet.svg")
-      == sheet.draw(puzzle.town, puzzle.households, "districts {options}")
+      == sheet.draw(puzzle.town, puzzle.households, 7, "districts {options}")
   })
 }
 

@@ -150,8 +150,13 @@ fn width_of(character: Char) -> Int {
 fn Pen.text_area(self, tag: Str, words: Str) -> Area {
   (some(x), some(y)) = (number(tag, "x"), number(tag, "y")) else panic("no place")
   width = F64(words.char_list().sum(width_of)) * @font_size / 1000.0
-  expect @anchor == "start" or @anchor == "middle"
-  left = if @anchor == "middle" { x - width / 2.0 } else { x }
+  left = match @anchor {
+    "start" => x
+    "middle" => x - width / 2.0
+    "end" => x - width
+    else => panic("an unknown anchor")
+  }
+
   @around([(left, y - 0.75 * @font_size), (left + width, y + 0.25 * @font_size)], 0.0)
 }
 

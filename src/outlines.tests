@@ -102,7 +102,7 @@ fn expect_patches(map: Str, town: Town, division: [u64]) {
 
 test "on the key, each patch covers its district alone, and crosses only at bridges" {
   puzzle = reader.each_puzzle()
-  [answer, opposite] = reader.maps(key.draw(puzzle, "")) else panic("expected two maps")
+  [answer, opposite] = reader.maps(key.draw(puzzle, 17, "")) else panic("expected two maps")
   for (map, division) in [(answer, puzzle.answer), (opposite, puzzle.opposite)] {
     expect_patches(map, puzzle.town, division)
 

@@ -21,7 +21,7 @@ data Reading {
 }
 
 fn read_sheet(puzzle: Puzzle) -> Reading {
-  words = reader.wording(sheet.draw(puzzle.town, puzzle.households, "")).join(" ")
+  words = reader.wording(sheet.draw(puzzle.town, puzzle.households, 17, "")).join(" ")
   [districts, district_size, to_win] =
     numbers(between(words, "Cut the town", ".")[0]) else panic("no goal")
   Reading {
@@ -82,7 +82,7 @@ test "the key's ways are the divisions that the sheet's words allow" {
   puzzle = reader.each_puzzle()
   if puzzle.town.shape.household_count() > most_households_searched { return }
   count = read_sheet(puzzle).divisions_to_try(puzzle).size
-  stated = between(key.draw(puzzle, ""), "can be cut in ", " ways")
+  stated = between(key.draw(puzzle, 17, ""), "can be cut in ", " ways")
   expect stated == [if count > 1000 { "over 1,000" } else { count.with_commas() }]
 }
 
@@ -99,7 +99,8 @@ test "the key's headings are true as written, and give the sheet's number to win
   puzzle = reader.each_puzzle()
   reading = read_sheet(puzzle)
   (purple, gold) = (puzzle.households.purple, puzzle.households.gold)
-  [only_way, one_way] = reader.wording(key.draw(puzzle, "")).filter(text => text.contains(" way "))
+  [only_way, one_way] = reader.wording(key.draw(puzzle, 17, ""))
+      .filter(text => text.contains(" way "))
     else panic("expected two headings")
   tried = reading.divisions_to_try(puzzle)
   expect tried.filter(division => fits(only_way, purple, gold, division)) == [puzzle.answer]

@@ -29,7 +29,7 @@ fn legend(households: Households, party: Party, at: Point) -> Html {
 }
 
 // `caption` says how to make this puzzle again.
-pub fn draw(town: Town, households: Households, caption: Str) -> Text {
+pub fn draw(town: Town, households: Households, seed: u64, caption: Str) -> Text {
   shape = town.shape
   var bullets = List<Html>()
   for at, rule in rules(town) {
@@ -39,7 +39,7 @@ pub fn draw(town: Town, households: Households, caption: Str) -> Text {
   map_top = if town.rivers.is_empty() { 290 } else { 314 }
   frame = Frame { x: 60, y: map_top, width: 730, height: 910 - map_top }
   body: Html = """
-    <text x="555" y="85" font-size="15">Name</text><path d="M602 87H790" stroke="#2b2b33"/>
+    <text x="555" y="128" font-size="15">Name</text><path d="M602 130H790" stroke="#2b2b33"/>
     <g font-size="20" font-weight="bold" fill="#63339c">
     <text x="60" y="128">Cut the town into {shape.districts} districts of {shape.district_size} households,</text>
     <text x="60" y="155">so that Purple, the smaller party, wins at least {shape.seats_to_win()} of them.</text>
@@ -53,5 +53,5 @@ pub fn draw(town: Town, households: Households, caption: Str) -> Text {
     <text x="425" y="1052" font-size="12" fill="#666">{caption}</text>
     </g>
     """
-  drawing.page("Draw the Voting Districts", 850, 1100, body)
+  drawing.page("Draw the Voting Districts", "Town {seed}", 850, 1100, body)
 }

@@ -7,7 +7,7 @@ import ./shape { Shape }
 
 test "the sheet shows the puzzle's town" {
   puzzle = reader.each_puzzle()
-  page = draw(puzzle.town, puzzle.households, "how to make it again")
+  page = draw(puzzle.town, puzzle.households, 17, "how to make it again")
   reader.expect_page(page, "how to make it again")
   [map] = reader.maps(page) else panic("expected one map")
   reader.expect_town(map, puzzle)
@@ -20,6 +20,7 @@ test "the sheet states its goal and the rules that it was solved by, and nothing
   purple = model.homes_in(puzzle.households.purple).size
   var expected: List<Text> = [
     "Draw the Voting Districts",
+    "Town 17",
     "Name",
     "Cut the town into {districts} districts of {district_size} households,",
     "so that Purple, the smaller party, wins at least {[2, 3, 3, 4, 4][districts - 3]} of them.",
@@ -40,13 +41,14 @@ test "the sheet states its goal and the rules that it was solved by, and nothing
     "There is exactly one way. Once you find it, ask: is it fair?",
     "how to make it again",
   ]
-  expect reader.wording(draw(puzzle.town, puzzle.households, "how to make it again")) == expected
+  expect reader.wording(draw(puzzle.town, puzzle.households, 17, "how to make it again"))
+    == expected
 }
 
 test "in the legend, each party's name stands just right of its own house" {
   shape = Shape { districts: 7, district_size: 4 }
   puzzle = maker.make(Recipe { shape, rivers: 2, seed: 1 })
-  page = draw(puzzle.town, puzzle.households, "")
+  page = draw(puzzle.town, puzzle.households, 17, "")
   below_map = page.cut_text(reader.maps(page)[0]).1 else panic("no map")
   (party, label) = each(("purple", "Purple: 13 households"), ("gold", "Gold: 15 households"))
   [house] = reader.places(below_map, "house {party}") else panic("expected one house")
@@ -75,8 +77,8 @@ test "the sheet shows no part of the answer" {
 
   moved = Households { purple, gold: all_lots ^ purple }
   expect moved != puzzle.households
-  expect without_house_places(draw(puzzle.town, moved, ""))
-    == without_house_places(draw(puzzle.town, puzzle.households, ""))
+  expect without_house_places(draw(puzzle.town, moved, 17, ""))
+    == without_house_places(draw(puzzle.town, puzzle.households, 17, ""))
 }
 
 test "the sheet allows the river that runs through district E of seed 1's answer" {
@@ -85,7 +87,7 @@ test "the sheet allows the river that runs through district E of seed 1's answer
   (west, east) = (Home { x: 3, y: 4 }, Home { x: 4, y: 4 })
   district = model.homes_in(puzzle.answer[4])
   expect district.has(west) and district.has(east) and not model.can_step(puzzle.town, west, east)
-  expect reader.wording(draw(puzzle.town, puzzle.households, "")).has(
+  expect reader.wording(draw(puzzle.town, puzzle.households, 17, "")).has(
     "• A river may run through a district, if all its squares still join by land or by bridge."
   )
 }
@@ -96,5 +98,5 @@ test "it says so too when the answer has no river inside a district, so that's n
   expect not puzzle.answer.any(
     district => model.has_river_inside(puzzle.town, model.homes_in(district))
   )
-  expect draw(puzzle.town, puzzle.households, "").contains("A river may run through a district")
+  expect draw(puzzle.town, puzzle.households, 17, "").contains("A river may run through a district")
 }
