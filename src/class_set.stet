@@ -1,0 +1,59 @@
+// Chooses puzzles for a class, by trying one seed after another. The foot of a page of answers has
+// to go on making the same set, so nothing that decides which seeds are taken may ever change.
+import ./maker { Recipe }
+import ./puzzle { Puzzle }
+import ./search { Catalog }
+import ./town { Town }
+import ./ways { Level, Ways }
+
+pub const most_skips_in_a_row = 200
+
+pub type Count = Int where 1 <= it <= 40
+
+// `start` has the first seed to try. Without a level, any will do.
+pub data Request { start: Recipe, level: Level?, count: Count }
+
+pub data Entry { recipe: Recipe, puzzle: Puzzle }
+
+// Every town of the size has this level, since it has no rivers.
+pub data OnlyLevel { level: Level }
+
+pub type Stop = too_many_skips | no_more_seeds
+pub data TooFew { found: Size, stop: Stop }
+
+fn Request.allows(self, level: Level) -> Bool { @level is none or @level == level }
+
+// Refuses what no seed could give, since skipping 200 large towns would take minutes.
+fn Request.check(self) {
+  shape = @start.shape
+  if shape.minority_size() is none { fail maker.Failure.minority_cannot_win }
+  if @start.rivers > 0 { return }
+  level = Ways.of(Catalog(Town { shape, rivers: [] })).level()
+  if not @allows(level) { fail OnlyLevel { level } }
+}
+
+// Returns none if the seed is to be skipped.
+fn Request.entry_for(self, seed: u64, taken: [Entry]) -> Entry? {
+  recipe = Recipe { ..@start, seed }
+  puzzle = maker.make(recipe) catch :gave_up { return none }
+  if not @allows(puzzle.ways.level()) { return none }
+  if taken.any(entry => entry.puzzle.answer == puzzle.answer) { return none }
+  Entry { recipe, puzzle }
+}
+
+pub fn choose(request: Request) -> List<Entry> {
+  request.check()
+  var taken = List<Entry>(), seed = request.start.seed, skips = 0
+  loop {
+    if request.entry_for(seed, taken) is some(entry) {
+      taken.push(entry)
+      skips = 0
+    } else {
+      skips += 1
+    }
+
+    if taken.size == request.count { return taken }
+    if skips == most_skips_in_a_row { fail TooFew { found: taken.size, stop: :too_many_skips } }
+    seed = seed.checked_add(1) else fail TooFew { found: taken.size, stop: :no_more_seeds }
+  }
+}
