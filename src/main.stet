@@ -1,12 +1,14 @@
 // The command: makes one puzzle, and saves its pages.
 import cli
 import io
+import ./class_set { Entry, OnlyLevel, Request, TooFew }
 import ./key
 import ./maker { Recipe }
 import ./puzzle { Puzzle }
 import ./rivers { RiverCount }
 import ./shape { Shape, Side }
 import ./sheet
+import ./ways { Level }
 
 // A seed that the program picks is short enough to type in from a printed page.
 const fresh_seeds = 1_000_000
@@ -18,10 +20,11 @@ data Options {
   size: Side = 5,          // how many households each district has
   rivers: RiverCount = 2,  // how many rivers the town has
   seed: u64?,              // which puzzle to make; without it, one is picked at random
+  level: Level?,           // try seeds upward, and take only towns of this level
   out: cli.File?,          // the folder to save in, if not the current one
 }
 
-Options is cli.Cli { out as "-o --out FOLDER" }
+Options is cli.Cli { level as "--level", out as "-o --out FOLDER" }
 
 // A file's name holds the whole recipe, so a page never replaces one from another puzzle.
 fn save_pages(folder: Path, recipe: Recipe, puzzle: Puzzle) {
@@ -48,19 +51,50 @@ fn why_unwinnable(shape: Shape) -> LogLine {
   "no smaller party can win this town, since that takes {needed} of the {total} households"
 }
 
+fn why_only(level: Level) -> LogLine {
+  "every town of this size with no rivers is {level.name}. Try that level, or add rivers"
+}
+
+fn why_too_few(request: Request, too_few: TooFew) -> LogLine {
+  skips = class_set.most_skips_in_a_row
+  why: LogLine = match too_few.stop {
+    :no_more_seeds => "the seeds ran out. Try a lower --seed"
+    :too_many_skips => "{skips} seeds in a row were skipped. Try another size or number of rivers"
+  }
+
+  "found only {too_few.found} of {request.count} puzzles before {why}"
+}
+
+// Nothing is saved until every puzzle has been found.
+fn make_and_save(options: Options, request: Request) {
+  entries: List<Entry> = if options.level is none {
+    [Entry { recipe: request.start, puzzle: maker.make(request.start) }]
+  } else {
+    class_set.choose(request)
+  }
+
+  folder: Path = options.out?.path() else "."
+  for entry in entries { save_pages(folder, entry.recipe, entry.puzzle) }
+}
+
+fn refuse(reason: LogLine) -> u8 { cli.report(cli.invalid("districts", reason)) }
+
 fn main() -> u8 {
   options = cli.read<Options>("districts") catch e { return cli.report(e) }
   shape = Shape { districts: options.districts, district_size: options.size }
   seed = options.seed else u64(Random.below(fresh_seeds))
-  recipe = Recipe { shape, rivers: options.rivers, seed }
-  puzzle = maker.make(recipe) catch failure {
+  start = Recipe { shape, rivers: options.rivers, seed }
+  request = Request { start, level: options.level, count: 1 }
+  make_and_save(options, request) catch failure {
     return match failure {
-      :minority_cannot_win => cli.report(cli.invalid("districts", why_unwinnable(shape)))
-      :gave_up => io.report(1, "districts: found no puzzle for seed {seed}. Try another")
+      maker.Failure(:minority_cannot_win) => refuse(why_unwinnable(shape))
+      maker.Failure(:gave_up) =>
+        io.report(1, "districts: found no puzzle for seed {seed}. Try another")
+      OnlyLevel(only) => refuse(why_only(only.level))
+      TooFew(too_few) => io.report(1, "districts: {why_too_few(request, too_few)}")
+      io.Error(e) => io.report(1, "districts: {e}")
     }
   }
 
-  folder: Path = options.out?.path() else "."
-  save_pages(folder, recipe, puzzle) catch e { return io.report(1, "districts: {e}") }
   0
 }

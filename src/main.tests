@@ -26,6 +26,10 @@ test "a town that can't be made is refused" with scenarios {
     ("--size 8", "--size"),
     ("--rivers 4", "--rivers"),
     ("--seed -1", "--seed"),
+    ("--level any", "--level"),
+    ("--districts 4 --size 4 --rivers 0 --level easy", "takes 9 of the 16 households"),
+    ("--districts 7 --size 7 --rivers 0 --level easy --seed 1", "with no rivers is hard"),
+    ("--districts 3 --size 3 --rivers 0 --level hard", "with no rivers is medium"),
   )
   with_tool(() => {
     result = run_command(options)
@@ -113,5 +117,48 @@ test "the saved pages give their own puzzle's rules and number to win" with scen
     expect key_page.contains("The only way that Purple wins {to_win} or more")
     expect key_page.contains("One way that Gold wins {to_win} or more")
     expect key_page.contains("Beating Gold with fewer than {to_win} districts") == has_ties
+  })
+}
+
+fn saved(name: Str) -> Text { read_file(name) else panic("{name} wasn't saved") }
+
+fn files_in(folder: Str) -> List<Text> {
+  var names = List<Text>()
+  scenarios.main_host().edit_disk(disk => {
+    names = disk.files.keys().filter(name => name.contains("{folder}/"))
+  })
+
+  names
+}
+
+test "--level saves the first puzzle of that level, under its own seed" with scenarios {
+  with_tool(() => {
+    expect run_command("--level easy --seed 7")
+      == CommandResult { stdout: "./town-5x5-r2-13-key.svg\n./town-5x5-r2-13-sheet.svg\n" }
+    expect run_command("--seed 13 --out alone").exit_code == 0
+    expect files_in("alone").size == 2
+    for page in ["town-5x5-r2-13-key.svg", "town-5x5-r2-13-sheet.svg"] {
+      expect saved(page) == saved("alone/{page}")
+      expect saved(page).contains(">Town 13<") and saved(page).contains(" --seed 13<")
+    }
+  })
+}
+
+test "a search that falls short says how far it got and what to try, and saves nothing"
+    with scenarios {
+  (options, message) = each(
+    (
+      "--districts 3 --size 3 --level hard --seed 1",
+      "0 of 1 puzzles before 200 seeds in a row were skipped. Try another size or number of rivers",
+    ),
+    (
+      "--districts 3 --size 3 --level hard --seed 18446744073709551615",
+      "0 of 1 puzzles before the seeds ran out. Try a lower --seed",
+    ),
+  )
+  with_tool(() => {
+    expect run_command("{options} --out class")
+      == CommandResult { exit_code: 1, stderr: "districts: found only {message}\n" }
+    expect files_in("class") == []
   })
 }
