@@ -12,7 +12,7 @@ const panel_width = 460
 const table_bottom = 780
 const row_height = 23
 
-fn result_of(households: Households, division: Division) -> Text {
+pub fn result_of(households: Households, division: Division) -> Text {
   purple = households.seats(:purple, division)
   gold = households.seats(:gold, division)
   tied = division.size - purple - gold

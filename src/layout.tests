@@ -1,4 +1,6 @@
 // Judges where things are on the pages.
+import ./answers
+import ./class_set { Entry }
 import ./key
 import ./maker { Recipe }
 import ./marks { Area, Mark }
@@ -8,6 +10,7 @@ import ./shape { Shape }
 import ./sheet
 
 const longest_caption = "districts --districts 7 --size 7 --rivers 3 --seed 18446744073709551615"
+const longest_set_caption = "{longest_caption} --level medium --count 40"
 
 fn pages_of(puzzle: Puzzle) -> List<Text> {
   seed = u64.max_value()
@@ -17,9 +20,15 @@ fn pages_of(puzzle: Puzzle) -> List<Text> {
   ]
 }
 
+fn full_page_of_answers(puzzle: Puzzle) -> Text {
+  recipe = Recipe { shape: puzzle.town.shape, rivers: 3, seed: u64.max_value() }
+  answers.draw(List.filled(6, Entry { recipe, puzzle }), longest_set_caption)[0]
+}
+
 test "text stays inside the margins, and overlaps no map, table or other text" {
   set_time_limit(120s)
-  for page in pages_of(reader.each_puzzle()) {
+  puzzle = reader.each_puzzle()
+  for page in pages_of(puzzle) + [full_page_of_answers(puzzle)] {
     painted = marks.on(page)
     paper = painted[0].area
     margins = Area { left: 60.0, top: 60.0, right: paper.right - 60.0, bottom: paper.bottom - 40.0 }
@@ -44,6 +53,17 @@ test "text stays inside the margins, and overlaps no map, table or other text" {
 
       expect (text.words, hits) == (text.words, [])
     }
+  }
+}
+
+test "the maps on a page of answers stay inside the margins, and apart" {
+  set_time_limit(120s)
+  borders = marks.on(full_page_of_answers(reader.each_puzzle()))
+    .filter(mark => mark.tag.starts_with("rect ") and mark.tag.contains(`stroke-width="3"`))
+  expect borders.size == 6
+  for at, border in borders {
+    expect Area { left: 60.0, top: 60.0, right: 790.0, bottom: 1060.0 }.holds(border.area)
+    expect not borders[..at].any(other => other.area.overlaps(border.area))
   }
 }
 

@@ -10,6 +10,13 @@ import ./town { Town }
 const reach_on_land = 41
 const reach_on_bridge = 14
 
+// A small map needs large letters. Each starts this far to the left of its lot's middle, and above
+// it, which is in the corner that a house leaves free.
+pub table Lettering | size: Int | left: Int | above: Int {
+  usual             | 19        | 35        | 21
+  large             | 28        | 39        | 18
+}
+
 pub fn letter(index: Size) -> Char { "ABCDEFG".char_list()[index] }
 
 pub table tint(winner: Party?) -> Str {
@@ -52,21 +59,26 @@ fn blocks(town: Town, district: Lots) -> List<Html> {
   shapes
 }
 
-fn label(lot: Lot, index: Size) -> Html {
+fn label(lot: Lot, index: Size, lettering: Lettering) -> Html {
   at = center_of(lot)
-  "<text x='{at.x - 35}' y='{at.y - 21}'>{letter(index)}</text>"
+  "<text x='{at.x - lettering.left}' y='{at.y - lettering.above}'>{letter(index)}</text>"
 }
 
-pub fn draw(town: Town, households: Households, division: Division) -> Html {
+pub fn draw(
+  town: Town,
+  households: Households,
+  division: Division,
+  lettering: Lettering = :usual,
+) -> Html {
   var patches = List<Html>()
   for index, district in division {
     // The second copy of the blocks hides all of the first one's lines but the outline.
     shapes = blocks(town, district)
-    labels = lots.list(district).map(lot => label(lot, index))
+    labels = lots.list(district).map(lot => label(lot, index, lettering))
     patches.push("""
       <g stroke="#2b2b33" stroke-width="5">{shapes}</g>
       <g class="patch" fill="{tint(households.winner(district))}">{shapes}</g>
-      <g class="labels" font-size="19" font-weight="bold">{labels}</g>
+      <g class="labels" font-size="{lettering.size}" font-weight="bold">{labels}</g>
 
       """)
   }

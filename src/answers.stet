@@ -1,0 +1,49 @@
+// The pages for marking a set, with several towns' answers on each.
+import markup
+import ./class_set { Entry }
+import ./drawing { Frame }
+import ./key
+import ./patches
+
+const columns = 2
+const towns_per_page = 6
+const column_step = 376
+const row_step = 312
+const town_width = 354
+
+fn town(entry: Entry, place: Size) -> Html {
+  puzzle = entry.puzzle
+  (left, top) = (60 + place % columns * column_step, 104 + place / columns * row_step)
+  frame = Frame { x: 0, y: 52, width: town_width, height: 250 }
+  overlay = patches.draw(puzzle.town, puzzle.households, puzzle.answer, :large)
+  """
+    <g class="answer" transform="translate({left} {top})">
+    <g text-anchor="middle" font-size="14">
+    <text x="{town_width / 2}" y="13" font-size="17" font-weight="bold">Town {entry.recipe.seed}</text>
+    <text x="{town_width / 2}" y="30">Level: {puzzle.ways.level().name}, {puzzle.ways.in_words()}</text>
+    <text x="{town_width / 2}" y="46">{key.result_of(puzzle.households, puzzle.answer)}</text>
+    </g>
+    {drawing.map(puzzle.town, puzzle.households, frame, overlay)}
+    </g>
+
+    """
+}
+
+// `caption` says how to make the whole set again.
+pub fn draw(entries: [Entry], caption: Str) -> List<Text> {
+  page_count = entries.size.ceil_div(towns_per_page)
+  List.filled_by(page_count, page => {
+    shown = entries[page * towns_per_page..].first_items(towns_per_page)
+    body: Html = """
+      {List.filled_by(shown.size, place => town(shown[place], place))}
+      <text x="425" y="1052" text-anchor="middle" font-size="12" fill="#666">{caption}</text>
+      """
+    drawing.page(
+      "Draw the Voting Districts: Answers",
+      "Page {page + 1} of {page_count}",
+      850,
+      1100,
+      body,
+    )
+  })
+}

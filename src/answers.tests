@@ -1,0 +1,77 @@
+import ./class_set { Request }
+import ./maker { Recipe }
+import ./marks
+import ./reader { between }
+import ./shape { Shape }
+
+fn towns_on(page: Str) -> List<Text> { between(page, `class="answer"`, `class="answer"`) }
+
+fn heading_of(shown: Str) -> List<Text> { reader.wording(shown.cut_text(`class="map"`).0) }
+
+// Leaves out the frame, and the letters' size and places. Which squares they're on is still there.
+fn drawing_of(map: Str) -> List<Text> {
+  var parts = List<Text>()
+  for at, piece in (map.cut_text("viewBox").1 else panic("no view")).split_text(`class="labels"`)
+      .list() {
+    (labels, rest) = if at == 0 {
+      ("", piece)
+    } else {
+      (piece.cut_text("</g>").0, piece.cut_text("</g>").1 else "")
+    }
+
+    for label in between(labels, "<text", "</text>") {
+      parts.push("{reader.numbers(label).map(place => place / 100)} {label.cut('>').1 else ""}")
+    }
+
+    parts.push(rest)
+  }
+
+  parts
+}
+
+test "a town has its name, and the key's level, ways, result and lettered answer" {
+  set_time_limit(120s)
+  puzzle = reader.each_puzzle()
+  recipe = Recipe { shape: puzzle.town.shape, rivers: puzzle.town.rivers.size, seed: 17 }
+  [page] = draw([Entry { recipe, puzzle }], "how to make it again") else panic("expected one page")
+  reader.expect_page(page, "how to make it again")
+  [shown] = towns_on(page) else panic("expected one town")
+  key_page = key.draw(puzzle, 17, "")
+  (level, ways) =
+    (between(key_page, "Level: ", ".")[0], between(key_page, "be cut in ", ", and")[0])
+  expect heading_of(shown) == [
+    "Town 17",
+    "Level: {level}, {ways}",
+    "Districts won" + between(key_page, "Districts won", "<")[0],
+  ]
+  expect reader.maps(shown).map(map => drawing_of(map)) == [drawing_of(reader.maps(key_page)[0])]
+}
+
+test "the towns are six to a page, in reading order, and every page has the command" {
+  (count, expected) =
+    each((1, [1]), (5, [5]), (6, [6]), (7, [6, 1]), (12, [6, 6]), (40, [6, 6, 6, 6, 6, 6, 4]))
+  start = Recipe { shape: Shape { districts: 5, district_size: 5 }, rivers: 2, seed: 1 }
+  entries = class_set.choose(Request { start, level: none, count })
+  pages = draw(entries, "how to make it again")
+  expect pages.map(page => towns_on(page).size) == expected
+  for at, shown in pages.flat_map(page => towns_on(page)) {
+    expect heading_of(shown)[0] == "Town {entries[at].recipe.seed}"
+    reader.expect_town(reader.maps(shown)[0], entries[at].puzzle)
+  }
+
+  for at, page in pages {
+    words = reader.wording(page)
+    expect words[1] == "Page {at + 1} of {pages.size}" and words.last() == "how to make it again"
+    expect reader.places(page, "answer").map(place => (place[1], place[0])).is_sorted()
+  }
+}
+
+test "at 7 by 7, each letter is at least 7 points" {
+  recipe = Recipe { shape: Shape { districts: 7, district_size: 7 }, rivers: 3, seed: 1 }
+  page = draw([Entry { recipe, puzzle: maker.make(recipe) }], "")[0]
+  letters = marks.on(page).filter(mark => mark.group == "map" and mark.words is not none)
+  expect letters.size == 49
+  for letter in letters {
+    expect (letter.area.bottom - letter.area.top) * 72.0 / 100.0 >= 7.0
+  }
+}
