@@ -1,10 +1,11 @@
-// The command: makes one puzzle, and saves its pages.
+// The command: makes one puzzle or a set, and saves the pages.
 import cli
 import io
-import ./class_set { Entry, OnlyLevel, Request, TooFew }
+import ./answers
+import ./booklet
+import ./class_set { Count, Entry, OnlyLevel, Request, TooFew }
 import ./key
 import ./maker { Recipe }
-import ./puzzle { Puzzle }
 import ./rivers { RiverCount }
 import ./shape { Shape, Side }
 import ./sheet
@@ -21,29 +22,57 @@ data Options {
   rivers: RiverCount = 2,  // how many rivers the town has
   seed: u64?,              // which puzzle to make; without it, one is picked at random
   level: Level?,           // try seeds upward, and take only towns of this level
+  count: Count?,           // make a set with different answers, and save two files to print it from
   out: cli.File?,          // the folder to save in, if not the current one
 }
 
 Options is cli.Cli { level as "--level", out as "-o --out FOLDER" }
 
-// A file's name holds the whole recipe, so a page never replaces one from another puzzle.
-fn save_pages(folder: Path, recipe: Recipe, puzzle: Puzzle) {
-  (shape, seed) = (recipe.shape, recipe.seed)
-  name = "town-{shape.districts}x{shape.district_size}-r{recipe.rivers}-{seed}"
-  caption = "districts --districts {shape.districts} --size {shape.district_size}"
-    + " --rivers {recipe.rivers} --seed {seed}"
+// A file's name holds all that it's made from, so it never replaces another puzzle's or set's.
+fn name_of(recipe: Recipe) -> Text {
+  "{recipe.shape.districts}x{recipe.shape.district_size}-r{recipe.rivers}-{recipe.seed}"
+}
 
-  // The key goes first, so that a failure never leaves a sheet without one.
-  pages = [
-    ("{name}-key.svg", key.draw(puzzle, seed, caption)),
-    ("{name}-sheet.svg", sheet.draw(puzzle.town, puzzle.households, seed, caption)),
-  ]
-  io.make_folders(folder)
-  for (file_name, svg) in pages {
-    path: Path = "{folder}/{file_name}"
-    io.save(path, svg)
-    Console.print("{path}")
-  }
+fn command_for(recipe: Recipe) -> Text {
+  "districts --districts {recipe.shape.districts} --size {recipe.shape.district_size}"
+    + " --rivers {recipe.rivers} --seed {recipe.seed}"
+}
+
+fn sheet_of(entry: Entry) -> Text {
+  (recipe, puzzle) = (entry.recipe, entry.puzzle)
+  sheet.draw(puzzle.town, puzzle.households, recipe.seed, command_for(recipe))
+}
+
+fn save(folder: Path, file_name: Str, contents: Str) {
+  path: Path = "{folder}/{file_name}"
+  io.save(path, contents)
+  Console.print("{path}")
+}
+
+// The key goes first, so that a failure never leaves a sheet without one.
+fn save_pages(folder: Path, entry: Entry) {
+  recipe = entry.recipe
+  name = "town-{name_of(recipe)}"
+  save(folder, "{name}-key.svg", key.draw(entry.puzzle, recipe.seed, command_for(recipe)))
+  save(folder, "{name}-sheet.svg", sheet_of(entry))
+}
+
+// The answers go first, for the same reason.
+fn save_set(folder: Path, request: Request, entries: [Entry]) {
+  name = "set-{name_of(request.start)}-{request.level?.name else "any"}-{request.count}"
+  level_option = if request.level is some(level) { " --level {level.name}" } else { "" }
+  command = "{command_for(request.start)}{level_option} --count {request.count}"
+  answer_pages = answers.draw(entries, command)
+  save(
+    folder,
+    "{name}-answers.html",
+    booklet.bind("Draw the Voting Districts: Answers", answer_pages),
+  )
+  save(
+    folder,
+    "{name}-sheets.html",
+    booklet.bind("Draw the Voting Districts", entries.map(sheet_of)),
+  )
 }
 
 fn why_unwinnable(shape: Shape) -> LogLine {
@@ -57,9 +86,11 @@ fn why_only(level: Level) -> LogLine {
 
 fn why_too_few(request: Request, too_few: TooFew) -> LogLine {
   skips = class_set.most_skips_in_a_row
+  fewer: LogLine = if too_few.found > 0 { "--count {too_few.found}, or " } else { "" }
   why: LogLine = match too_few.stop {
     :no_more_seeds => "the seeds ran out. Try a lower --seed"
-    :too_many_skips => "{skips} seeds in a row were skipped. Try another size or number of rivers"
+    :too_many_skips =>
+      "{skips} seeds in a row were skipped. Try {fewer}another size or number of rivers"
   }
 
   "found only {too_few.found} of {request.count} puzzles before {why}"
@@ -67,14 +98,16 @@ fn why_too_few(request: Request, too_few: TooFew) -> LogLine {
 
 // Nothing is saved until every puzzle has been found.
 fn make_and_save(options: Options, request: Request) {
-  entries: List<Entry> = if options.level is none {
+  entries: List<Entry> = if options.level is none and options.count is none {
     [Entry { recipe: request.start, puzzle: maker.make(request.start) }]
   } else {
     class_set.choose(request)
   }
 
   folder: Path = options.out?.path() else "."
-  for entry in entries { save_pages(folder, entry.recipe, entry.puzzle) }
+  io.make_folders(folder)
+  for entry in entries { save_pages(folder, entry) }
+  if options.count is not none { save_set(folder, request, entries) }
 }
 
 fn refuse(reason: LogLine) -> u8 { cli.report(cli.invalid("districts", reason)) }
@@ -84,7 +117,7 @@ fn main() -> u8 {
   shape = Shape { districts: options.districts, district_size: options.size }
   seed = options.seed else u64(Random.below(fresh_seeds))
   start = Recipe { shape, rivers: options.rivers, seed }
-  request = Request { start, level: options.level, count: 1 }
+  request = Request { start, level: options.level, count: options.count else 1 }
   make_and_save(options, request) catch failure {
     return match failure {
       maker.Failure(:minority_cannot_win) => refuse(why_unwinnable(shape))

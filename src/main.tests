@@ -1,5 +1,6 @@
 // These tests run the real main on a simulated machine.
 import server/scenarios { CommandResult, read_file, run_command, write_file }
+import ./reader { between }
 
 fn with_tool(scene: fn()) {
   scenarios.run(main, autostart: false, files: [("notes", "not a folder")], scene)
@@ -27,6 +28,10 @@ test "a town that can't be made is refused" with scenarios {
     ("--rivers 4", "--rivers"),
     ("--seed -1", "--seed"),
     ("--level any", "--level"),
+    ("--count 0", "--count"),
+    ("--count 41", "--count"),
+    ("--count some", "--count"),
+    ("--districts 4 --size 4 --count 2", "takes 9 of the 16 households"),
     ("--districts 4 --size 4 --rivers 0 --level easy", "takes 9 of the 16 households"),
     ("--districts 7 --size 7 --rivers 0 --level easy --seed 1", "with no rivers is hard"),
     ("--districts 3 --size 3 --rivers 0 --level hard", "with no rivers is medium"),
@@ -155,10 +160,123 @@ test "a search that falls short says how far it got and what to try, and saves n
       "--districts 3 --size 3 --level hard --seed 18446744073709551615",
       "0 of 1 puzzles before the seeds ran out. Try a lower --seed",
     ),
+    (
+      "--districts 3 --size 3 --rivers 0 --count 9 --seed 1",
+      "8 of 9 puzzles before 200 seeds in a row were skipped."
+        + " Try --count 8, or another size or number of rivers",
+    ),
+    (
+      "--count 2 --seed 18446744073709551615",
+      "1 of 2 puzzles before the seeds ran out. Try a lower --seed",
+    ),
   )
   with_tool(() => {
     expect run_command("{options} --out class")
       == CommandResult { exit_code: 1, stderr: "districts: found only {message}\n" }
     expect files_in("class") == []
+  })
+}
+
+// `towns` begins each file's name, and `set` ends the names of the set's two.
+data SetCase { options: Text, towns: Text, set: Text, seeds: List<Int> }
+
+// A printed page of answers relies on these seeds, so if they change, mend the code.
+fn each_set() -> SetCase {
+  (options, towns, set, seeds): (Str, Str, Str, List<Int>) = each(
+    ("--count 6 --seed 310", "5x5-r2", "310-any-6", [310, 311, 312, 313, 314, 316]),
+    ("--level medium --count 3 --seed 27", "5x5-r2", "27-medium-3", [27, 28, 30]),
+    ("--level hard --count 2 --seed 222", "5x5-r2", "222-hard-2", [222, 227]),
+    ("--level easy --count 1 --seed 7", "5x5-r2", "7-easy-1", [13]),
+    (
+      "--districts 3 --size 3 --rivers 0 --count 8 --seed 1",
+      "3x3-r0",
+      "1-any-8",
+      [1, 2, 3, 4, 6, 7, 9, 24],
+    ),
+    (
+      "--districts 3 --size 3 --rivers 3 --count 2 --seed 89760",
+      "3x3-r3",
+      "89760-any-2",
+      [89760, 89762],
+    ),
+    ("--districts 3 --size 3 --rivers 3 --count 1 --seed 89761", "3x3-r3", "89761-any-1", [89762]),
+  )
+  SetCase { options, towns, set, seeds }
+}
+
+fn SetCase.files(self) -> List<Text> {
+  var names = List<Text>()
+  for seed in @seeds {
+    for page in ["key", "sheet"] { names.push("town-{@towns}-{seed}-{page}.svg") }
+  }
+
+  for pages in ["answers", "sheets"] { names.push("set-{@towns}-{@set}-{pages}.html") }
+  names
+}
+
+fn printed(folder: Str, names: [Text]) -> Text { names.map(name => "{folder}/{name}\n").join("") }
+
+fn command_at_foot(page: Str) -> Text { between(page, ">districts ", "<")[0] }
+
+test "--count saves each puzzle just as it's saved alone, and then the set's files" with scenarios {
+  case = each_set()
+  names = case.files()
+  with_tool(() => {
+    expect run_command(case.options) == CommandResult { stdout: printed(".", names) }
+    for pair in names[..names.size - 2].chunks(2) {
+      expect run_command("{command_at_foot(saved(pair[1]))} --out alone")
+        == CommandResult { stdout: printed("alone", pair) }
+      for name in pair { expect saved(name) == saved("alone/{name}") }
+    }
+  })
+}
+
+test "the file of sheets has each sheet in order, and nothing else" with scenarios {
+  case = each_set()
+  with_tool(() => {
+    expect run_command(case.options).exit_code == 0
+    file = saved("set-{case.towns}-{case.set}-sheets.html")
+    sheets = case.seeds.map(seed => saved("town-{case.towns}-{seed}-sheet.svg"))
+    expect between(file, "<body>\n", "</body>") == [sheets.join("")]
+    for word in [
+      "easy", "medium", "hard", "evel", "ways", "patch", "href", "src=", "url(", "@import",
+    ] {
+      expect not file.contains(word)
+    }
+  })
+}
+
+test "the file of answers has each town in order, and a command that makes the set again"
+    with scenarios {
+  case = each_set()
+  with_tool(() => {
+    expect run_command(case.options).exit_code == 0
+    file = saved("set-{case.towns}-{case.set}-answers.html")
+    expect between(file, ">Town ", "<") == case.seeds.map(seed => "{seed}")
+    feet = between(file, "<svg xmlns", "<svg xmlns").map(page => command_at_foot(page))
+    expect feet == List.filled(case.seeds.size.ceil_div(6), feet[0])
+
+    expect run_command("{feet[0]} --out again")
+      == CommandResult { stdout: printed("again", case.files()) }
+    for name in case.files() { expect saved(name) == saved("again/{name}") }
+  })
+}
+
+test "a set stops at the first file that can't be saved" with scenarios {
+  case = SetCase {
+    options: "--count 2 --seed 310",
+    towns: "5x5-r2",
+    set: "310-any-2",
+    seeds: [310, 311],
+  }
+
+  (names, blocked) = (case.files(), each(0..6))
+  scenarios.run(main, autostart: false, files: [("class/{names[blocked]}/in the way", "")], () => {
+    result = run_command("{case.options} --out class")
+    expect result.exit_code == 1 and result.stderr.contains(names[blocked])
+    expect result.stdout == printed("class", names[..blocked])
+    for at, name in names {
+      expect (read_file("class/{name}") is not none) == (at < blocked)
+    }
   })
 }
