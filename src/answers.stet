@@ -10,11 +10,16 @@ const towns_per_page = 6
 const column_step = 376
 const row_step = 312
 const town_width = 354
+const tallest_map = 250
 
 fn town(entry: Entry, place: Size) -> Html {
   puzzle = entry.puzzle
   (left, top) = (60 + place % columns * column_step, 104 + place / columns * row_step)
-  frame = Frame { x: 0, y: 52, width: town_width, height: 250 }
+
+  // A wide town gets a low frame, so that it stays close under its own heading.
+  shape = puzzle.town.shape
+  height = min(tallest_map, town_width * shape.height() / shape.width())
+  frame = Frame { x: 0, y: 52, width: town_width, height }
   overlay = patches.draw(puzzle.town, puzzle.households, puzzle.answer, :large)
   """
     <g class="answer" transform="translate({left} {top})">

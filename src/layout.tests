@@ -56,14 +56,17 @@ test "text stays inside the margins, and overlaps no map, table or other text" {
   }
 }
 
-test "the maps on a page of answers stay inside the margins, and apart" {
+test "the maps on a page of answers stay inside the margins, apart, and by their headings" {
   set_time_limit(120s)
-  borders = marks.on(full_page_of_answers(reader.each_puzzle()))
-    .filter(mark => mark.tag.starts_with("rect ") and mark.tag.contains(`stroke-width="3"`))
+  painted = marks.on(full_page_of_answers(reader.each_puzzle()))
+  results = painted.filter(mark => (mark.words else "").starts_with("Districts won"))
+  borders =
+    painted.filter(mark => mark.tag.starts_with("rect ") and mark.tag.contains(`stroke-width="3"`))
   expect borders.size == 6
   for at, border in borders {
     expect Area { left: 60.0, top: 60.0, right: 790.0, bottom: 1060.0 }.holds(border.area)
     expect not borders[..at].any(other => other.area.overlaps(border.area))
+    expect 0.0 < border.area.top - results[at].area.bottom < 10.0
   }
 }
 

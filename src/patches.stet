@@ -14,7 +14,7 @@ const reach_on_bridge = 14
 // it, which is in the corner that a house leaves free.
 pub table Lettering | size: Int | left: Int | above: Int {
   usual             | 19        | 35        | 21
-  large             | 28        | 39        | 18
+  large             | 28        | 38        | 18
 }
 
 pub fn letter(index: Size) -> Char { "ABCDEFG".char_list()[index] }
