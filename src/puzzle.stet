@@ -25,6 +25,7 @@ pub type Puzzle {
     if rules.is_win_for(:purple, @town, @households, other) { other == @answer }
   }
   claim rules.is_win_for(:gold, @town, @households, @opposite)
+  claim @ways.is_true_of(@town)
 
 // What the pages promise, in the sheet's own terms: whatever a student draws, in whatever order,
 // meets the goal only if it has the same districts as the key's answer.

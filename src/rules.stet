@@ -31,6 +31,23 @@ pub spec fn is_win_for(
     and 2 * households.seats(party, districts) > town.shape.districts
 }
 
+pub spec fn has_no_repeats<T: Exact + Equal>(items: [T]) -> Bool {
+  every i in 0..items.size {
+    every j in 0..i { items[i] != items[j] }
+  }
+}
+
+pub spec fn are_different_divisions(town: Town, listed: [Division]) -> Bool {
+  has_no_repeats(listed)
+    and every division in listed { divides(town, town.shape.all_lots(), division) }
+}
+
+pub spec fn has_every_division(town: Town, listed: [Division]) -> Bool {
+  every division: Division {
+    if divides(town, town.shape.all_lots(), division) { listed.has(division) }
+  }
+}
+
 // The sheet's rules for cutting up `area`, with the districts in any order.
 pub spec fn is_cut(town: Town, area: Lots, districts: [Lots]) -> Bool {
   every district in districts {
@@ -91,6 +108,27 @@ pub proof fn wins_are_what_meets_the_goal(
     every_cut_is_a_division(town, area, districts)
     districts_are_equal_and_connected(town, area, ordered)
     prove ordered.size == town.shape.districts
+  }
+}
+
+// So `==` tells whether two divisions group the squares alike, even in towns with other rivers.
+pub proof fn a_grouping_has_one_order(
+  town: Town,
+  other_town: Town,
+  area: Lots,
+  ours: [Lots],
+  theirs: [Lots],
+) {
+  require divides(town, area, ours) and divides(other_town, area, theirs)
+  require is_permutation(ours, theirs)
+  claim ours == theirs
+  decreases ours.size
+
+  if ours.size > 0 and lots.first(area) is some(first) {
+    each_household_is_in_one_district(other_town, lots.without(area, theirs[0]), theirs[1..], first)
+    prove lots.has(ours[0], first) and theirs.has(ours[0])
+    prove ours[0] == theirs[0]
+    a_grouping_has_one_order(town, other_town, lots.without(area, ours[0]), ours[1..], theirs[1..])
   }
 }
 

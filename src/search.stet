@@ -15,6 +15,7 @@ pub type Catalog { pub readonly town: Town, starting_at: List<List<Lots>> }
       districts.has(area) == (@town.is_district(area) and lots.first(area) == lot)
     }
   }
+  claim every districts in @starting_at { rules.has_no_repeats(districts) }
 
 pub fn Catalog.new(take town: Town) -> Catalog {
   claim result.town == old town
@@ -59,6 +60,7 @@ fn Catalog.solve(
   proved require every dead_end in dead_ends { is_impossible(@town, race, dead_end) }
   claim every dead_end in dead_ends { is_impossible(@town, race, dead_end) }
   claim every division in result { solves(@town, race, task, division) }
+  claim rules.has_no_repeats(result)
   claim if result.size < limit {
     every division: Division {
       if solves(@town, race, task, division) { result.has(division) }
@@ -80,6 +82,8 @@ fn Catalog.solve(
   candidates = @starting_at[first]
   proof every_first_step(@town, race, task)
   for at, district in candidates {
+    invariant rules.has_no_repeats(found)
+    invariant every division in found { division.size > 0 and candidates[..at].has(division[0]) }
     invariant every division: Division {
       if solves(@town, race, task, division)
           and division.size > 0
@@ -101,6 +105,7 @@ fn Catalog.solve(
 
 fn each_led_by(district: Lots, rests: [Division]) -> List<Division> {
   claim every division in result { is_led_by(district, rests, division) }
+  claim if rules.has_no_repeats(rests) { rules.has_no_repeats(result) }
   claim every division: Division {
     if is_led_by(district, rests, division) { result.has(division) }
   }
@@ -135,6 +140,8 @@ pub fn Catalog.divisions_won_by(
 // Returns the town's divisions, whoever wins them, and stops once it has `limit`.
 pub fn Catalog.divisions(self, limit: Int) -> List<Division> {
   require limit > 0
+  claim rules.are_different_divisions(@town, result)
+  claim if result.size < limit { rules.has_every_division(@town, result) }
 
   // With no seats to win, it doesn't matter who lives where.
   area = @town.shape.all_lots()

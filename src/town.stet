@@ -92,6 +92,9 @@ fn Town.connected_areas(self, size: Size) -> Set<Lots> {
 
 pub fn Town.possible_districts(self) -> List<Lots> {
   claim every area: Lots { result.has(area) == @is_district(area) }
+  claim every i in 0..result.size {
+    every j in 0..i { result[i] != result[j] }
+  }
 
   @connected_areas(@shape.district_size).keys()
 }
