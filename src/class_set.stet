@@ -1,7 +1,9 @@
 // Chooses puzzles for a class, by trying one seed after another. The foot of a page of answers has
 // to go on making the same set, so nothing that decides which seeds are taken may ever change.
+import ./lots { Lots }
 import ./maker { Recipe }
 import ./puzzle { Puzzle }
+import ./rules
 import ./search { Catalog }
 import ./town { Town }
 import ./ways { Level, Ways }
@@ -32,6 +34,28 @@ fn Request.check(self) {
   if not @allows(level) { fail OnlyLevel { level } }
 }
 
+spec fn Request.is_met_by(self, entry: Entry) -> Bool {
+  entry.recipe.shape == @start.shape
+    and entry.puzzle.town.shape == @start.shape
+    and entry.recipe.rivers == @start.rivers
+    and entry.puzzle.town.rivers.size == @start.rivers
+    and entry.recipe.seed >= @start.seed
+    and (@level is none or @level == entry.puzzle.ways.level())
+}
+
+spec fn is_made_alone_too(entry: Entry) -> Bool {
+  if maker.make(entry.recipe) returns alone { entry.puzzle == alone }
+}
+
+spec fn are_in_order_and_differ(entries: [Entry]) -> Bool {
+  every i in 0..entries.size {
+    every j in 0..i {
+      entries[j].recipe.seed < entries[i].recipe.seed
+        and entries[j].puzzle.answer != entries[i].puzzle.answer
+    }
+  }
+}
+
 // Returns none if the seed is to be skipped.
 fn Request.entry_for(self, seed: u64, taken: [Entry]) -> Entry? {
   recipe = Recipe { ..@start, seed }
@@ -42,9 +66,22 @@ fn Request.entry_for(self, seed: u64, taken: [Entry]) -> Entry? {
 }
 
 pub fn choose(request: Request) -> List<Entry> {
+  claim if succeeds {
+    result.size == request.count and are_in_order_and_differ(result)
+  }
+
+  claim if succeeds {
+    every entry in result { request.is_met_by(entry) and is_made_alone_too(entry) }
+  }
+
   request.check()
   var taken = List<Entry>(), seed = request.start.seed, skips = 0
   loop {
+    invariant seed >= request.start.seed and are_in_order_and_differ(taken)
+    invariant every entry in taken {
+      request.is_met_by(entry) and is_made_alone_too(entry) and entry.recipe.seed < seed
+    }
+
     if request.entry_for(seed, taken) is some(entry) {
       taken.push(entry)
       skips = 0
@@ -55,5 +92,25 @@ pub fn choose(request: Request) -> List<Entry> {
     if taken.size == request.count { return taken }
     if skips == most_skips_in_a_row { fail TooFew { found: taken.size, stop: :too_many_skips } }
     seed = seed.checked_add(1) else fail TooFew { found: taken.size, stop: :no_more_seeds }
+  }
+}
+
+// So no pupil can copy from another: whatever solves one sheet, in any order, doesn't solve a sheet
+// whose answer is different.
+pub proof fn no_drawing_solves_both(ours: Puzzle, theirs: Puzzle, drawn: [Lots]) {
+  require ours.town.shape == theirs.town.shape and ours.answer != theirs.answer
+  claim not (rules.meets_goal(:purple, ours.town, ours.households, drawn)
+    and rules.meets_goal(:purple, theirs.town, theirs.households, drawn))
+
+  ours.has_just_one_answer(drawn)
+  theirs.has_just_one_answer(drawn)
+  if is_permutation(ours.answer, theirs.answer) {
+    rules.a_grouping_has_one_order(
+      ours.town,
+      theirs.town,
+      ours.town.shape.all_lots(),
+      ours.answer,
+      theirs.answer,
+    )
   }
 }
