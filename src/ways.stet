@@ -24,18 +24,11 @@ pub spec fn Ways.is_true_of(self, town: Town) -> Bool {
   any listing: Listing { @is_shown_by(town, listing.divisions) }
 }
 
-proof fn listing_shows_ways(ways: Ways, town: Town, listing: Listing) {
-  require ways.is_shown_by(town, listing.divisions)
-  claim ways.is_true_of(town)
-}
-
 pub fn Ways.of(catalog: Catalog) -> Ways {
   claim result.is_true_of(catalog.town)
 
   found = catalog.divisions(most_counted + 1)
-  ways: Ways = if found.size > most_counted { :over_most_counted } else { :exactly(found.size) }
-  proof listing_shows_ways(ways, catalog.town, Listing { divisions: found })
-  ways
+  if found.size > most_counted { :over_most_counted } else { :exactly(found.size) }
 }
 
 pub fn Ways.level(self) -> Level {

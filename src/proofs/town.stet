@@ -105,7 +105,6 @@ proof fn one_piece_is_connected(town: Town, area: Lots, built: Lots, size: Int) 
   decreases 64 - size
 
   if lots.first(lots.without(area, built)) is some(to) {
-    prove lots.has(area, to) and not lots.has(built, to)
     if lots.first(built) is some(from) {
       prove lots.has(area, from)
       prove town.can_walk(area, from, to)
