@@ -1,5 +1,8 @@
 # Notes
 
+## Open question
+- Which district should be gray when district A of the key's second division is also in the answer? The ticket for `--example` asks for A, but there that would break rule 8, and it's so in about 4 in 10 default towns (seed 4 is one). For now, those sheets shade that division's first district, by letter, that isn't in the answer.
+
 ## Rules that must always hold
 1. Every household lies in exactly one district, and all districts are the same size.
 2. Every district is in one piece, and crosses a river only at a bridge.
@@ -16,6 +19,8 @@
 13. A puzzle's stated ways and level are true, and its level is the one asked for. A sheet shows neither.
 14. A puzzle's sheet and key are the same whether it's made alone or in a set.
 15. A run never leaves a sheet without its key, or a set's sheets without their answers.
+16. A sheet's gray squares are one legal district of the town, and the counts and result in its line about them are true.
+17. `--example` changes no town, no division and no choice of seeds.
 
 ## Other rules
 - "Most" means more than half of all the districts, so 3 won, 2 lost and 1 tied doesn't meet the goal. Both of the key's headings give that number. When the district size is even, and only then, the key also says that a tie counts for neither party, and that beating Gold with fewer districts isn't enough.
@@ -24,6 +29,7 @@
 - The first river runs from top to bottom, and the others flow into it from the sides. Each has a bridge for every three squares of its length, and at least one.
 - A district may hold households that face each other across a river, if it joins them some other way. Every sheet with a river says so, whether or not its answer needs it, right after the rule on bridges. A sheet with no river has neither rule.
 - The key's second division is the one nearest to proportional, and then the most compact, among the first 20,000 found that Gold wins.
+- With `--example`, the gray lies under the houses, rivers and bridges. Its line comes right after the rules, with no bullet, and the map moves down if it needs the room.
 - Nothing shows outside a map's border, on any page.
 - A sheet and a key have "Town" and the seed in their top right corner.
 - A page of answers is upright, with two towns across and three down, read row by row. Its districts' letters are at least 7 points, even at 7 by 7.
@@ -32,4 +38,4 @@
 - The program gives up on a seed after 1,000 maps.
 - A search that falls short says "found only 0 of 1 puzzles" without `--count`. If it found some, it suggests that count.
 - A size that no smaller party can win is refused as such, whatever the level.
-- Saving a puzzle or a set again replaces its own files, and never another's. If a save fails, the files before it stay.
+- Saving a puzzle or a set again replaces its own files, and never another's. That's so with or without `--example`, which isn't in a file's name. If a save fails, the files before it stay.
