@@ -40,6 +40,13 @@ pub proof fn Puzzle.has_just_one_answer(self, drawn: [Lots]) {
   rules.wins_are_what_meets_the_goal(:gold, @town, @households, @opposite)
 }
 
+// The district that a sheet may show. The two divisions often share their first districts, and
+// showing one of those would give away part of the answer.
+pub fn Puzzle.example(self) -> Lots {
+  @opposite.first_where(district => not @answer.has(district))
+    else panic("two divisions with different winners have the same districts")
+}
+
 // Lower is fairer: first by how far Purple's share of the districts is from its share of the
 // households, and then by how far the districts sprawl.
 fn unfairness(town: Town, households: Households, division: Division) -> (Int, Int) {
