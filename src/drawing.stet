@@ -2,7 +2,7 @@
 // still works.
 import markup
 import ./election { Households, Party }
-import ./lots { Lot }
+import ./lots { Lot, Lots }
 import ./rivers { River, Stretch }
 import ./town { Town }
 
@@ -84,9 +84,9 @@ fn water(town: Town) -> Html {
     """
 }
 
-fn ground(town: Town) -> List<Html> {
+fn ground(area: Lots) -> List<Html> {
   var squares = List<Html>()
-  for lot in lots.list(town.shape.all_lots()) {
+  for lot in lots.list(area) {
     (x, y) = (lots.column_of(lot) * lot_size, lots.row_of(lot) * lot_size)
     squares.push("<rect x='{x}' y='{y}' width='{lot_size}' height='{lot_size}'/>")
   }
@@ -94,10 +94,25 @@ fn ground(town: Town) -> List<Html> {
   squares
 }
 
+// The gray is pale enough to pencil over. The grid is darker on it, so that its squares still show.
+fn shading(area: Lots?) -> Html {
+  shaded = area else return ""
+  """
+    <g class="shading" fill="#d9d9d9" stroke="#a6a6a6" stroke-width="1.2">{ground(shaded)}</g>
+    """
+}
+
 // Draws the town in the middle of the frame. `overlay` goes above the land and below the houses.
+// The `shaded` lots are gray, below the water too.
 // The inner <svg> cuts off the rivers' round ends under the border. Painting over them wouldn't do,
 // since a browser lets a hairline show at the paint's edge.
-pub fn map(town: Town, households: Households, frame: Frame, overlay: Html) -> Html {
+pub fn map(
+  town: Town,
+  households: Households,
+  frame: Frame,
+  overlay: Html,
+  shaded: Lots? = none,
+) -> Html {
   (width, height) = (town.shape.width() * lot_size, town.shape.height() * lot_size)
   var houses = List<Html>()
   for party in Party.all {
@@ -107,7 +122,7 @@ pub fn map(town: Town, households: Households, frame: Frame, overlay: Html) -> H
   """
     <svg class="map" x="{frame.x}" y="{frame.y}" width="{frame.width}" height="{frame.height}"
       viewBox="-2 -2 {width + 4} {height + 4}">
-    <g fill="#f7faf1" stroke="#b9c6ab" stroke-width="1.2">{ground(town)}</g>
+    <g fill="#f7faf1" stroke="#b9c6ab" stroke-width="1.2">{ground(town.shape.all_lots())}</g>{shading(shaded)}
     <svg width="{width}" height="{height}">{water(town)}</svg>
     {overlay}{houses}
     <rect width="{width}" height="{height}" fill="none" stroke="#2b2b33" stroke-width="3"/>

@@ -16,6 +16,7 @@ fn pages_of(puzzle: Puzzle) -> List<Text> {
   seed = u64.max_value()
   [
     sheet.draw(puzzle.town, puzzle.households, seed, longest_caption),
+    sheet.draw(puzzle.town, puzzle.households, seed, longest_caption, puzzle.example()),
     key.draw(puzzle, seed, longest_caption),
   ]
 }
@@ -70,7 +71,7 @@ test "the maps on a page of answers stay inside the margins, apart, and by their
   }
 }
 
-test "the town's name is large and bold, at the top of both pages" {
+test "the town's name is large and bold, at the top of the sheet and the key" {
   shape = Shape { districts: 5, district_size: 5 }
   page = each(pages_of(maker.make(Recipe { shape, rivers: 2, seed: 1 })))
   [name] = marks.on(page).filter(mark => mark.words == "Town 18446744073709551615")

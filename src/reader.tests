@@ -120,3 +120,13 @@ pub fn expect_town(map: Str, puzzle: Puzzle) {
 pub fn wording(page: Str) -> List<Text> {
   between(page, "<text", "</text>").map(text => text.cut('>').1 else panic("an unfinished tag"))
 }
+
+// Returns the squares that are shaded, each of which has to be shaded whole.
+pub fn gray_homes(page: Str) -> List<Home> {
+  squares = between(page, `class="shading"`, "</g>").flat_map(group => between(group, "<rect", ">"))
+  squares.map(square => {
+    home = Home { x: numbers(square)[0] / 100, y: numbers(square)[1] / 100 }
+    expect numbers(square) == square_of(home)
+    home
+  })
+}

@@ -2,6 +2,7 @@
 import markup
 import ./drawing { Frame, Point }
 import ./election { Households, Party }
+import ./lots { Lots }
 import ./town { Town }
 
 fn rules(town: Town) -> List<Text> {
@@ -20,6 +21,17 @@ fn rules(town: Town) -> List<Text> {
   lines
 }
 
+fn about_example(households: Households, district: Lots) -> Text {
+  (purple, gold) = (households.votes(:purple, district), households.votes(:gold, district))
+  outcome: Text = if households.winner(district) is some(party) {
+    "{party.title} wins it"
+  } else {
+    "it's a tie"
+  }
+
+  "The gray district is only an example. With {purple} Purple and {gold} Gold, {outcome}."
+}
+
 fn legend(households: Households, party: Party, at: Point) -> Html {
   count = households.of_party(party).count_ones()
   """
@@ -28,15 +40,24 @@ fn legend(households: Households, party: Party, at: Point) -> Html {
     """
 }
 
-// `caption` says how to make this puzzle again.
-pub fn draw(town: Town, households: Households, seed: u64, caption: Str) -> Text {
+// `caption` says how to make this puzzle again, and `example` is a district to shade.
+pub fn draw(
+  town: Town,
+  households: Households,
+  seed: u64,
+  caption: Str,
+  example: Lots? = none,
+) -> Text {
   shape = town.shape
-  var bullets = List<Html>()
-  for at, rule in rules(town) {
-    bullets.push("<text x='60' y='{192 + 24 * at}'>• {rule}</text>\n")
+  var lines: List<Text> = rules(town).map(rule => "• {rule}")
+  if example is some(district) { lines.push(about_example(households, district)) }
+  var instructions = List<Html>()
+  for at, line in lines {
+    instructions.push("<text x='60' y='{192 + 24 * at}'>{line}</text>\n")
   }
 
-  map_top = if town.rivers.is_empty() { 290 } else { 314 }
+  // There's room for four lines above the map, and it moves down for any more.
+  map_top = 290 + 24 * max(lines.size - 4, 0)
   frame = Frame { x: 60, y: map_top, width: 730, height: 910 - map_top }
   body: Html = """
     <text x="555" y="128" font-size="15">Name</text><path d="M602 130H790" stroke="#2b2b33"/>
@@ -44,8 +65,8 @@ pub fn draw(town: Town, households: Households, seed: u64, caption: Str) -> Text
     <text x="60" y="128">Cut the town into {shape.districts} districts of {shape.district_size} households,</text>
     <text x="60" y="155">so that Purple, the smaller party, wins at least {shape.seats_to_win()} of them.</text>
     </g>
-    {bullets}
-    {drawing.map(town, households, frame, "")}
+    {instructions}
+    {drawing.map(town, households, frame, "", example)}
     {legend(households, :purple, Point { x: 180, y: 955 })}
     {legend(households, :gold, Point { x: 480, y: 955 })}
     <g text-anchor="middle">

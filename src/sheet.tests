@@ -11,6 +11,7 @@ test "the sheet shows the puzzle's town" {
   reader.expect_page(page, "how to make it again")
   [map] = reader.maps(page) else panic("expected one map")
   reader.expect_town(map, puzzle)
+  expect reader.gray_homes(page) == []
 }
 
 // These are the rules that model.tests solves by. If their meaning changes, so must the puzzles.
@@ -99,4 +100,41 @@ test "it says so too when the answer has no river inside a district, so that's n
     district => model.has_river_inside(puzzle.town, model.homes_in(district))
   )
   expect draw(puzzle.town, puzzle.households, 17, "").contains("A river may run through a district")
+}
+
+test "an example is pale gray, over the ground and under the water, bridges and houses" {
+  set_time_limit(120s)
+  puzzle = reader.each_puzzle()
+  page = draw(puzzle.town, puzzle.households, 17, "how to make it again", puzzle.example())
+  reader.expect_page(page, "how to make it again")
+  [map] = reader.maps(page) else panic("expected one map")
+  reader.expect_town(map, puzzle)
+  expect reader.gray_homes(map) == model.homes_in(puzzle.example())
+
+  [below, above] = map.split_text(`<g class="shading"`).list() else panic("expected one shading")
+  expect below.count("<rect") == puzzle.town.shape.household_count()
+  for class in ["rivers", "bridge", "house"] { expect not below.contains("class=\"{class}") }
+
+  color = between(above, `fill="#`, `"`)[0]
+  expect color == color[..2].repeat(3) and "d0" <= color[..2] <= "e0"
+}
+
+test "an example adds one line after the rules, with the gray squares' counts and result" {
+  set_time_limit(120s)
+  puzzle = reader.each_puzzle()
+  plain = reader.wording(draw(puzzle.town, puzzle.households, 17, ""))
+  last_rule = plain.find_last_where(line => line.starts_with("•")) else panic("no rules")
+  for district in puzzle.opposite {
+    page = draw(puzzle.town, puzzle.households, 17, "", district)
+    (gray, voters) = (reader.gray_homes(page), model.homes_in(puzzle.households.purple))
+    purple = gray.count(home => voters.has(home))
+    gold = gray.size - purple
+    ending = ["Gold wins it.", "it's a tie.", "Purple wins it."][(purple - gold).sign() + 1]
+    var expected = copy plain
+    expected.insert(
+      last_rule + 1,
+      "The gray district is only an example. With {purple} Purple and {gold} Gold, {ending}",
+    )
+    expect reader.wording(page) == expected
+  }
 }
