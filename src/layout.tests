@@ -9,16 +9,21 @@ import ./reader
 import ./shape { Shape }
 import ./sheet
 
-const longest_caption = "districts --districts 7 --size 7 --rivers 3 --seed 18446744073709551615"
-const longest_set_caption = "{longest_caption} --level medium --count 40"
+const longest_recipe = "districts --districts 7 --size 7 --rivers 3 --seed 18446744073709551615"
+const longest_caption = "{longest_recipe} --example"
+const longest_set_caption = "{longest_recipe} --level medium --count 40 --example"
 
 fn pages_of(puzzle: Puzzle) -> List<Text> {
   seed = u64.max_value()
-  [
+  var pages: List<Text> = [
     sheet.draw(puzzle.town, puzzle.households, seed, longest_caption),
-    sheet.draw(puzzle.town, puzzle.households, seed, longest_caption, puzzle.example()),
     key.draw(puzzle, seed, longest_caption),
   ]
+  for example in reader.district_of_each_result(puzzle) {
+    pages.push(sheet.draw(puzzle.town, puzzle.households, seed, longest_caption, example))
+  }
+
+  pages
 }
 
 fn full_page_of_answers(puzzle: Puzzle) -> Text {

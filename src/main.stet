@@ -5,6 +5,7 @@ import ./answers
 import ./booklet
 import ./class_set { Count, Entry, OnlyLevel, Request, TooFew }
 import ./key
+import ./lots { Lots }
 import ./maker { Recipe }
 import ./rivers { RiverCount }
 import ./shape { Shape, Side }
@@ -23,24 +24,35 @@ data Options {
   seed: u64?,              // which puzzle to make; without it, one is picked at random
   level: Level?,           // try seeds upward, and take only towns of this level
   count: Count?,           // make a set with different answers, and save two files to print it from
+  example: Bool,           // shade one district on each sheet, to show what a district is
   out: cli.File?,          // the folder to save in, if not the current one
 }
 
 Options is cli.Cli { level as "--level", out as "-o --out FOLDER" }
 
-// A file's name holds all that it's made from, so it never replaces another puzzle's or set's.
+// A file's name holds all that its towns are made from, so it never replaces another puzzle's or
+// set's.
 fn name_of(recipe: Recipe) -> Text {
   "{recipe.shape.districts}x{recipe.shape.district_size}-r{recipe.rivers}-{recipe.seed}"
 }
 
-fn command_for(recipe: Recipe) -> Text {
+// `set_options` are those that only the foot of a set's answers has.
+fn command_for(recipe: Recipe, with_example: Bool, set_options: Str = "") -> Text {
+  example_option = if with_example { " --example" } else { "" }
   "districts --districts {recipe.shape.districts} --size {recipe.shape.district_size}"
-    + " --rivers {recipe.rivers} --seed {recipe.seed}"
+    + " --rivers {recipe.rivers} --seed {recipe.seed}{set_options}{example_option}"
 }
 
-fn sheet_of(entry: Entry) -> Text {
+fn sheet_of(entry: Entry, with_example: Bool) -> Text {
   (recipe, puzzle) = (entry.recipe, entry.puzzle)
-  sheet.draw(puzzle.town, puzzle.households, recipe.seed, command_for(recipe))
+  example: Lots? = if with_example { puzzle.example() } else { none }
+  sheet.draw(
+    puzzle.town,
+    puzzle.households,
+    recipe.seed,
+    command_for(recipe, with_example),
+    example,
+  )
 }
 
 fn save(folder: Path, file_name: Str, contents: Str) {
@@ -50,18 +62,19 @@ fn save(folder: Path, file_name: Str, contents: Str) {
 }
 
 // The key goes first, so that a failure never leaves a sheet without one.
-fn save_pages(folder: Path, entry: Entry) {
+fn save_pages(folder: Path, entry: Entry, with_example: Bool) {
   recipe = entry.recipe
   name = "town-{name_of(recipe)}"
-  save(folder, "{name}-key.svg", key.draw(entry.puzzle, recipe.seed, command_for(recipe)))
-  save(folder, "{name}-sheet.svg", sheet_of(entry))
+  command = command_for(recipe, with_example)
+  save(folder, "{name}-key.svg", key.draw(entry.puzzle, recipe.seed, command))
+  save(folder, "{name}-sheet.svg", sheet_of(entry, with_example))
 }
 
 // The answers go first, for the same reason.
-fn save_set(folder: Path, request: Request, entries: [Entry]) {
+fn save_set(folder: Path, request: Request, entries: [Entry], with_example: Bool) {
   name = "set-{name_of(request.start)}-{request.level?.name else "any"}-{request.count}"
   level_option = if request.level is some(level) { " --level {level.name}" } else { "" }
-  command = "{command_for(request.start)}{level_option} --count {request.count}"
+  command = command_for(request.start, with_example, "{level_option} --count {request.count}")
   answer_pages = answers.draw(entries, command)
   save(
     folder,
@@ -71,7 +84,7 @@ fn save_set(folder: Path, request: Request, entries: [Entry]) {
   save(
     folder,
     "{name}-sheets.html",
-    booklet.bind("Draw the Voting Districts", entries.map(sheet_of)),
+    booklet.bind("Draw the Voting Districts", entries.map(entry => sheet_of(entry, with_example))),
   )
 }
 
@@ -106,8 +119,8 @@ fn make_and_save(options: Options, request: Request) {
 
   folder: Path = options.out?.path() else "."
   io.make_folders(folder)
-  for entry in entries { save_pages(folder, entry) }
-  if options.count is not none { save_set(folder, request, entries) }
+  for entry in entries { save_pages(folder, entry, options.example) }
+  if options.count is not none { save_set(folder, request, entries, options.example) }
 }
 
 fn refuse(reason: LogLine) -> u8 { cli.report(cli.invalid("districts", reason)) }

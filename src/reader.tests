@@ -24,6 +24,14 @@ pub fn each_puzzle() -> Puzzle {
   maker.make(each(recipes))
 }
 
+// The key's divisions seldom have a tie, so these come from all of the town's districts.
+pub fn district_of_each_result(puzzle: Puzzle) -> List<u64> {
+  districts = puzzle.town.possible_districts()
+  found = districts.group_by(district => puzzle.households.winner(district)).values()
+  expect found.size == if puzzle.town.shape.allows_ties() { 3 } else { 2 }
+  found.map(group => group[0])
+}
+
 // Returns each piece of `text` that follows an `opening`, as far as the next `closing`.
 pub fn between(text: Str, opening: Str, closing: Str) -> List<Text> {
   var pieces = List<Text>()

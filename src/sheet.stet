@@ -21,9 +21,9 @@ fn rules(town: Town) -> List<Text> {
   lines
 }
 
-fn about_example(households: Households, district: Lots) -> Text {
+fn about_example(households: Households, district: Lots) -> Html {
   (purple, gold) = (households.votes(:purple, district), households.votes(:gold, district))
-  outcome: Text = if households.winner(district) is some(party) {
+  outcome: Html = if households.winner(district) is some(party) {
     "{party.title} wins it"
   } else {
     "it's a tie"
@@ -49,7 +49,8 @@ pub fn draw(
   example: Lots? = none,
 ) -> Text {
   shape = town.shape
-  var lines: List<Text> = rules(town).map(rule => "• {rule}")
+  var lines = List<Html>()
+  for rule in rules(town) { lines.push("• {rule}") }
   if example is some(district) { lines.push(about_example(households, district)) }
   var instructions = List<Html>()
   for at, line in lines {

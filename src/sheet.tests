@@ -124,7 +124,7 @@ test "an example adds one line after the rules, with the gray squares' counts an
   puzzle = reader.each_puzzle()
   plain = reader.wording(draw(puzzle.town, puzzle.households, 17, ""))
   last_rule = plain.find_last_where(line => line.starts_with("•")) else panic("no rules")
-  for district in puzzle.opposite {
+  for district in reader.district_of_each_result(puzzle) {
     page = draw(puzzle.town, puzzle.households, 17, "", district)
     (gray, voters) = (reader.gray_homes(page), model.homes_in(puzzle.households.purple))
     purple = gray.count(home => voters.has(home))
