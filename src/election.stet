@@ -57,6 +57,16 @@ pub proof fn seats_add(households: Households, party: Party, districts: [Lots]) 
     == Int(households.winner(districts[0]) == party) + households.seats(party, districts[1..])
 }
 
+pub proof fn no_seat_counts_twice(households: Households, districts: [Lots]) {
+  claim households.seats(:purple, districts) + households.seats(:gold, districts) <= districts.size
+
+  if districts.size > 0 {
+    seats_add(households, :purple, districts)
+    seats_add(households, :gold, districts)
+    no_seat_counts_twice(households, districts[1..])
+  }
+}
+
 // Half of a district, or less, never wins it.
 pub proof fn winner_has_most(households: Households, party: Party, district: Lots) {
   require households.fill(district)

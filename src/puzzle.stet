@@ -43,8 +43,26 @@ pub proof fn Puzzle.has_just_one_answer(self, drawn: [Lots]) {
 // The district that a sheet may show. The two divisions often share their first districts, and
 // showing one of those would give away part of the answer.
 pub fn Puzzle.example(self) -> Lots {
-  @opposite.first_where(district => not @answer.has(district))
+  claim never panics
+  claim not @answer.has(result)
+  claim any at in 0..@opposite.size {
+    result == @opposite[at] and every earlier in @opposite[..at] { @answer.has(earlier) }
+  }
+
+  claim lots.is_within(result, @town.shape.all_lots())
+    and result.count_ones() == @town.shape.district_size
+    and @town.is_one_piece(result)
+
+  proof rules.divisions_differ_in_a_district(@town, @town.shape.all_lots(), @opposite, @answer)
+  proof rules.districts_are_equal_and_connected(@town, @town.shape.all_lots(), @opposite)
+  proof @town.shape.has_a_lot_for_each_household()
+  prove @opposite.size == @town.shape.districts
+  proof election.no_seat_counts_twice(@households, @opposite)
+  prove @opposite != @answer
+  example = @opposite.first_where(district => not @answer.has(district))
     else panic("two divisions with different winners have the same districts")
+  proof @town.districts_are_the_walkable_areas(example)
+  example
 }
 
 // Lower is fairer: first by how far Purple's share of the districts is from its share of the

@@ -132,6 +132,23 @@ pub proof fn a_grouping_has_one_order(
   }
 }
 
+// So a division other than the answer always has a district to show as an example.
+pub proof fn divisions_differ_in_a_district(town: Town, area: Lots, ours: [Lots], theirs: [Lots]) {
+  require divides(town, area, ours) and divides(town, area, theirs)
+  claim ours == theirs or any district in ours { not theirs.has(district) }
+  decreases ours.size
+
+  if ours.size > 0 and lots.first(area) is some(first) and theirs.has(ours[0]) {
+    rest = lots.without(area, theirs[0])
+    each_household_is_in_one_district(town, rest, theirs[1..], first)
+    prove lots.has(ours[0], first)
+    prove ours[0] == theirs[0]
+    each_household_is_in_one_district(town, rest, ours[1..], first)
+    prove not ours[1..].has(theirs[0])
+    divisions_differ_in_a_district(town, rest, ours[1..], theirs[1..])
+  }
+}
+
 // Nobody is left out or counted twice.
 pub proof fn each_household_is_in_one_district(
   town: Town,
