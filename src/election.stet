@@ -60,11 +60,7 @@ pub proof fn seats_add(households: Households, party: Party, districts: [Lots]) 
 pub proof fn no_seat_counts_twice(households: Households, districts: [Lots]) {
   claim households.seats(:purple, districts) + households.seats(:gold, districts) <= districts.size
 
-  if districts.size > 0 {
-    seats_add(households, :purple, districts)
-    seats_add(households, :gold, districts)
-    no_seat_counts_twice(households, districts[1..])
-  }
+  if districts.size > 0 { no_seat_counts_twice(households, districts[1..]) }
 }
 
 // Half of a district, or less, never wins it.

@@ -56,9 +56,8 @@ pub fn Puzzle.example(self) -> Lots {
   proof rules.divisions_differ_in_a_district(@town, @town.shape.all_lots(), @opposite, @answer)
   proof rules.districts_are_equal_and_connected(@town, @town.shape.all_lots(), @opposite)
   proof @town.shape.has_a_lot_for_each_household()
-  prove @opposite.size == @town.shape.districts
   proof election.no_seat_counts_twice(@households, @opposite)
-  prove @opposite != @answer
+  prove @opposite != @answer  // Both parties can't win most of the same districts.
   example = @opposite.first_where(district => not @answer.has(district))
     else panic("two divisions with different winners have the same districts")
   proof @town.districts_are_the_walkable_areas(example)

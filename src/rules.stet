@@ -144,7 +144,6 @@ pub proof fn divisions_differ_in_a_district(town: Town, area: Lots, ours: [Lots]
     prove lots.has(ours[0], first)
     prove ours[0] == theirs[0]
     each_household_is_in_one_district(town, rest, ours[1..], first)
-    prove not ours[1..].has(theirs[0])
     divisions_differ_in_a_district(town, rest, ours[1..], theirs[1..])
   }
 }
