@@ -14,3 +14,10 @@ options=$(sed -n 's/.*>districts \(--[^<]*\)<.*/\1/p' set-*-answers.html | sort 
 "$PROGRAM" $options --out set > /dev/null
 test "$(wc -l < saved)" -eq 82
 while read -r page; do cmp "$page" "set/$page"; done < saved
+
+# And so does the largest set with examples, which has one on each of its sheets.
+"$PROGRAM" --level medium --count 40 --example --out examples > /dev/null
+options=$(sed -n 's/.*>districts \(--[^<]*\)<.*/\1/p' examples/set-*-answers.html | sort -u)
+"$PROGRAM" $options --out examples_again > /dev/null
+diff -r examples examples_again
+test "$(grep -c 'class="shading"' examples/set-*-sheets.html)" -eq 40
