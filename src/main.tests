@@ -332,6 +332,31 @@ test "--example shades district B where the answer has district A too" with scen
   })
 }
 
+test "a sheet says that its gray district isn't a head start" with scenarios {
+  (options, town, squares, words): (Str, Str, List<Int>, Text) = each(
+    (
+      "--example --districts 3 --size 7 --rivers 3 --seed 5",
+      "3x7-r3-5",
+      [26, 32, 33, 34, 35, 36, 37],
+      "With 6 Purple and 1 Gold, Purple wins it.",
+    ),
+    (
+      "--example --seed 4",
+      "5x5-r2-4",
+      [32, 41, 42, 51, 52],
+      "With 1 Purple and 4 Gold, Gold wins it.",
+    ),
+  )
+  with_tool(() => {
+    expect run_command(options)
+      == CommandResult { stdout: "./town-{town}-key.svg\n./town-{town}-sheet.svg\n" }
+    page = saved("town-{town}-sheet.svg")
+    expect example_on(page) == (squares, [words])
+    expect reader.wording(page)
+      .has("It isn't a head start. Draw your own districts as if it weren't there.")
+  })
+}
+
 test "a set's file of sheets has the examples too" with scenarios {
   set_time_limit(120s)
   largest = "18446744073709551615"
