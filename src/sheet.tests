@@ -119,7 +119,7 @@ test "an example is pale gray, over the ground and under the water, bridges and 
   expect color == color[..2].repeat(3) and "d0" <= color[..2] <= "e0"
 }
 
-test "an example adds one line after the rules, with the gray squares' counts and result" {
+test "an example adds its counts and result after the rules, and then says to leave it" {
   set_time_limit(120s)
   puzzle = reader.each_puzzle()
   plain = reader.wording(draw(puzzle.town, puzzle.households, 17, ""))
@@ -134,6 +134,10 @@ test "an example adds one line after the rules, with the gray squares' counts an
     expected.insert(
       last_rule + 1,
       "The gray district is only an example. With {purple} Purple and {gold} Gold, {ending}",
+    )
+    expected.insert(
+      last_rule + 2,
+      "It isn't a head start. Draw your own districts as if it weren't there.",
     )
     expect reader.wording(page) == expected
   }
