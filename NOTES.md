@@ -1,8 +1,5 @@
 # Notes
 
-## Open question
-- Which district should be gray when district A of the key's second division is also in the answer? The ticket for `--example` asks for A, but there that would break rule 8, and it's so in about 4 in 10 default towns (seed 4 is one). For now, those sheets shade that division's first district, by letter, that isn't in the answer.
-
 ## Rules that must always hold
 1. Every household lies in exactly one district, and all districts are the same size.
 2. Every district is in one piece, and crosses a river only at a bridge.
@@ -19,7 +16,7 @@
 13. A puzzle's stated ways and level are true, and its level is the one asked for. A sheet shows neither.
 14. A puzzle's sheet and key are the same whether it's made alone or in a set.
 15. A run never leaves a sheet without its key, or a set's sheets without their answers.
-16. A sheet's gray squares are one legal district of the town, and the counts and result in its line about them are true.
+16. A sheet's gray squares are one legal district of the town, and the counts and result in its line about them are true. The next line tells the pupil to leave it.
 17. `--example` changes no town, no division and no choice of seeds.
 
 ## Other rules
@@ -29,7 +26,7 @@
 - The first river runs from top to bottom, and the others flow into it from the sides. Each has a bridge for every three squares of its length, and at least one.
 - A district may hold households that face each other across a river, if it joins them some other way. Every sheet with a river says so, whether or not its answer needs it, right after the rule on bridges. A sheet with no river has neither rule.
 - The key's second division is the one nearest to proportional, and then the most compact, among the first 20,000 found that Gold wins.
-- With `--example`, the gray lies under the houses, rivers and bridges. Its line comes right after the rules, with no bullet, and the map moves down if it needs the room.
+- With `--example`, the gray lies under the houses, rivers and bridges. Its two lines come right after the rules, with no bullets, and the map moves down if it needs the room.
 - Nothing shows outside a map's border, on any page.
 - A sheet and a key have "Town" and the seed in their top right corner.
 - A page of answers is upright, with two towns across and three down, read row by row. Its districts' letters are at least 7 points, even at 7 by 7.

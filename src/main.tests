@@ -394,7 +394,7 @@ test "a set's file of sheets has the examples too" with scenarios {
   })
 }
 
-// Leaves out the frame too, which moves down to make room for the example's line.
+// Leaves out the frame too, which moves down to make room for the example's lines.
 fn without_shading(map: Str) -> Text {
   view = map.cut_text("viewBox").1 else panic("no view")
   (below, some(rest)) = view.cut_text(`<g class="shading"`) else return view

@@ -51,7 +51,11 @@ pub fn draw(
   shape = town.shape
   var lines = List<Html>()
   for rule in rules(town) { lines.push("• {rule}") }
-  if example is some(district) { lines.push(about_example(households, district)) }
+  if example is some(district) {
+    lines.push(about_example(households, district))
+    lines.push("It isn't a head start. Draw your own districts as if it weren't there.")
+  }
+
   var instructions = List<Html>()
   for at, line in lines {
     instructions.push("<text x='60' y='{192 + 24 * at}'>{line}</text>\n")
