@@ -165,7 +165,21 @@ test "a search that falls short says how far it got and what to try, and saves n
     (
       "--districts 3 --size 3 --rivers 0 --count 9 --seed 1",
       "8 of 9 puzzles before 200 seeds in a row were skipped."
-        + " Try --count 8, or another size or number of rivers",
+        + " Try --seed 1 --count 8, or another size or number of rivers",
+    ),
+    (
+      "--districts 7 --size 3 --rivers 0 --count 32 --seed 1",
+      "30 of 32 puzzles before 200 seeds in a row were skipped."
+        + " Try --seed 1 --count 30, or another size or number of rivers",
+    ),
+    (
+      "--districts 3 --size 3 --rivers 0 --level medium --count 9 --seed 500",
+      "8 of 9 puzzles before 200 seeds in a row were skipped."
+        + " Try --seed 500 --count 8, or another size or number of rivers",
+    ),
+    (
+      "--count 3 --seed 18446744073709551614",
+      "2 of 3 puzzles before the seeds ran out. Try a lower --seed",
     ),
     (
       "--count 2 --seed 18446744073709551615",
@@ -176,6 +190,14 @@ test "a search that falls short says how far it got and what to try, and saves n
     expect run_command("{options} --out class")
       == CommandResult { exit_code: 1, stderr: "districts: found only {message}\n" }
     expect files_in("class") == []
+  })
+}
+
+test "the advice after a short set gives a seed that the program picked" with scenarios {
+  with_tool(() => {
+    result = run_command("--districts 3 --size 3 --rivers 0 --count 40")
+    expect result.exit_code == 1 and result.stdout == ""
+    expect result.stderr.contains("skipped. Try --seed ")
   })
 }
 
@@ -194,6 +216,12 @@ fn each_set() -> SetCase {
       "3x3-r0",
       "1-any-8",
       [1, 2, 3, 4, 6, 7, 9, 24],
+    ),
+    (
+      "--districts 3 --size 3 --rivers 0 --level medium --seed 500 --count 8",
+      "3x3-r0",
+      "500-medium-8",
+      [500, 501, 502, 503, 506, 507, 510, 516],
     ),
     (
       "--districts 3 --size 3 --rivers 3 --count 2 --seed 89760",
