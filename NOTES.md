@@ -18,6 +18,7 @@
 15. A run never leaves a sheet without its key, or a set's sheets without their answers.
 16. A sheet's gray squares are one legal district of the town, and the counts and result in its line about them are true. The next line tells the pupil to leave it.
 17. `--example` changes no town, no division and no choice of seeds.
+18. Running a command again with the seed and count that it advised, and its other options as they were, makes the set.
 
 ## Other rules
 - "Most" means more than half of all the districts, so 3 won, 2 lost and 1 tied doesn't meet the goal. Both of the key's headings give that number. When the district size is even, and only then, the key also says that a tie counts for neither party, and that beating Gold with fewer districts isn't enough.
@@ -33,6 +34,6 @@
 - A set's files ask the browser for no margins, so that it prints no header with the file's name, which has the level. If the margins are set wider, each page shrinks to fit.
 - Text stays 0.6 inch from a page's sides and top and 0.4 inch from its foot, and overlaps no map, table or other text.
 - The program gives up on a seed after 1,000 maps.
-- A search that falls short says "found only 0 of 1 puzzles" without `--count`. If it found some, it suggests that count.
+- A search that falls short says "found only 0 of 1 puzzles" without `--count`. It advises a seed and a count only if it found some, and the seeds didn't run out.
 - A size that no smaller party can win is refused as such, whatever the level.
 - Saving a puzzle or a set again replaces its own files, and never another's. That's so with or without `--example`, which isn't in a file's name. If a save fails, the files before it stay.

@@ -97,9 +97,10 @@ fn why_only(level: Level) -> LogLine {
   "every town of this size with no rivers is {level.name}. Try that level, or add rivers"
 }
 
+// A count is advised with its seed, since a search from another seed may find fewer.
 fn why_too_few(request: Request, too_few: TooFew) -> LogLine {
-  skips = class_set.most_skips_in_a_row
-  fewer: LogLine = if too_few.found > 0 { "--count {too_few.found}, or " } else { "" }
+  (seed, skips) = (request.start.seed, class_set.most_skips_in_a_row)
+  fewer: LogLine = if too_few.found > 0 { "--seed {seed} --count {too_few.found}, or " } else { "" }
   why: LogLine = match too_few.stop {
     :no_more_seeds => "the seeds ran out. Try a lower --seed"
     :too_many_skips =>
