@@ -202,28 +202,25 @@ test "the advice after a short set gives a seed that the program picked" with sc
 }
 
 // None of these can fill a set of 40, and how far it gets depends on the first seed.
-table ShortSet | options: Str {
-  smallest     | "--districts 3 --size 3 --rivers 1"
-  with_rivers  | "--districts 3 --size 5"
-  riverless    | "--districts 7 --size 3 --rivers 0"
-  with_level   | "--districts 6 --size 3 --rivers 1 --level easy"
-  with_example | "--districts 3 --size 7 --rivers 1 --level easy --example"
-}
-
-// A u32 leaves seeds to spare, since no count is advised when they run out.
-test "doing as the advice says makes the set, whether the seed was typed or picked" (
-  short: ShortSet,
-  seed: u32?,
-) with scenarios {
+test "doing as the advice says makes the set, whether the seed was typed or picked" with scenarios {
   set_time_limit(120s)
-  options = short.options + if seed is some(typed) { " --seed {typed}" } else { "" }
+  options = each(
+    "--districts 3 --size 3 --rivers 1",
+    "--districts 3 --size 5",
+    "--districts 7 --size 3 --rivers 0",
+    "--districts 6 --size 3 --rivers 1 --level easy",
+    "--districts 3 --size 7 --rivers 1 --level easy --example",
+  )
   with_tool(() => {
-    message = run_command("{options} --count 40").stderr
-    [found] = between(message, "found only ", " of 40") else panic("the set wasn't short")
-    [advice] = between(message, "Try ", ", or another") else panic("no count was advised")
-    result = run_command("{options} {advice}")
-    expect (result.exit_code, result.stderr) == (0, "")
-    expect "{result.stdout.count("-sheet.svg")}" == found
+    // Each run without a seed picks another.
+    for seed in [" --seed 4000000000", "", "", ""] {
+      message = run_command("{options}{seed} --count 40").stderr
+      [found] = between(message, "found only ", " of 40") else panic("the set wasn't short")
+      [advice] = between(message, "Try ", ", or another") else panic("no count was advised")
+      result = run_command("{options}{seed} {advice}")
+      expect (result.exit_code, result.stderr) == (0, "")
+      expect "{result.stdout.count("-sheet.svg")}" == found
+    }
   })
 }
 
