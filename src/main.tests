@@ -315,6 +315,27 @@ test "the file of answers has each town in order, and a command that makes the s
   })
 }
 
+// Unless a file says otherwise, a browser takes upright paper, and shrinks a page to fit inside
+// margins of its own. Only a sheet's own file leaves it at that.
+test "each file prints on letter paper that lies as its pages do" with scenarios {
+  (case, example) = (each_set(), each("", " --example"))
+  with_tool(() => {
+    expect run_command("{case.options}{example}").exit_code == 0
+    for name in case.files() {
+      file = saved(name)
+      asked = between(file, `@page { size: `, "; margin: 0 }")
+      for page in between(file, "<svg xmlns", ">") {
+        if page.contains(`width="11in" height="8.5in"`) {
+          expect asked == ["letter landscape"]
+        } else {
+          expect page.contains(`width="8.5in" height="11in"`)
+          expect asked == if name.ends_with("-sheet.svg") { [] } else { ["letter"] }
+        }
+      }
+    }
+  })
+}
+
 test "a set stops at the first file that can't be saved" with scenarios {
   case = SetCase {
     options: "--count 2 --seed 310",
