@@ -12,6 +12,9 @@ const panel_width = 460
 const table_bottom = 780
 const row_height = 23
 
+// Without this, a browser shrinks the key to fit across upright paper, inside margins of its own.
+const print_style: Html = "<style>@page \{ size: letter landscape; margin: 0 }</style>"
+
 pub fn result_of(households: Households, division: Division) -> Text {
   purple = households.seats(:purple, division)
   gold = households.seats(:gold, division)
@@ -84,6 +87,7 @@ pub fn draw(puzzle: Puzzle, seed: u64, caption: Str) -> Text {
   purple_heading = "The only way that Purple wins {to_win} or more"
   gold_heading = "One way that Gold wins {to_win} or more"
   body: Html = """
+    {print_style}
     <text x="60" y="113">Level: {ways.level().name}. The town can be cut in {ways.in_words()}, and just one meets the goal.</text>
     <text x="60" y="137">Nobody moved, and nobody changed their vote. Only the boundaries differ.</text>
     {note_on_ties(puzzle.town.shape)}
