@@ -336,14 +336,12 @@ test "each file prints on letter paper that lies as its pages do" with scenarios
   })
 }
 
-test "a set stops at the first file that can't be saved" with scenarios {
-  case = SetCase {
-    options: "--count 2 --seed 310",
-    towns: "5x5-r2",
-    set: "310-any-2",
-    seeds: [310, 311],
-  }
+fn set_of_two() -> SetCase {
+  SetCase { options: "--count 2 --seed 310", towns: "5x5-r2", set: "310-any-2", seeds: [310, 311] }
+}
 
+test "a set stops at the first file that can't be saved" with scenarios {
+  case = set_of_two()
   (names, blocked) = (case.files(), each(0..6))
   scenarios.run(main, autostart: false, files: [("class/{names[blocked]}/in the way", "")], () => {
     result = run_command("{case.options} --out class")
@@ -352,6 +350,36 @@ test "a set stops at the first file that can't be saved" with scenarios {
     for at, name in names {
       expect (read_file("class/{name}") is not none) == (at < blocked)
     }
+  })
+}
+
+test "wherever access is denied, the message names the path and says what to try" with scenarios {
+  case = set_of_two()
+  denied = each(["class"] + case.files().map(name => "class/{name}"))
+  with_tool(() => {
+    scenarios.main_host().edit_disk(disk => { disk.denied = [denied] })
+    result = run_command("{case.options} --out class")
+    expect result.exit_code == 1
+    expect result.stderr
+      == "districts: \"{denied}\": access is denied."
+        + " If the path goes through a link, name the real folder\n"
+  })
+}
+
+test "any other failure to save gives just the path and the reason" with scenarios {
+  (folder, message) = each(
+    ("notes", `"notes": it isn't a folder`),
+    ("blocked", `"blocked/town-5x5-r2-4-key.svg": it's a folder`),
+    (".", `"./town-5x5-r2-4-key.svg": the disk is full`),
+  )
+  with_tool(() => {
+    write_file("blocked/town-5x5-r2-4-key.svg/in the way", "")
+    if folder == "." {
+      scenarios.main_host().edit_disk(disk => { disk.free_bytes = 0 })
+    }
+
+    expect run_command("--seed 4 --out {folder}")
+      == CommandResult { exit_code: 1, stderr: "districts: {message}\n" }
   })
 }
 
