@@ -139,6 +139,8 @@ fn main() -> u8 {
         io.report(1, "districts: found no puzzle for seed {seed}. Try another")
       OnlyLevel(only) => refuse(why_only(only.level))
       TooFew(too_few) => io.report(1, "districts: {why_too_few(request, too_few)}")
+      io.Error(e) if e.reason is :denied =>
+        io.report(1, "districts: {e}. If the path goes through a link, name the real folder")
       io.Error(e) => io.report(1, "districts: {e}")
     }
   }
