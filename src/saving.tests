@@ -1,0 +1,89 @@
+// Tests which files the command replaces, and what it does when it can't save one.
+import server/scenarios { CommandResult, read_file, run_command, write_file }
+import ./main { printed, with_tool }
+import ./sets { SetCase }
+
+fn set_of_two() -> SetCase {
+  SetCase { options: "--count 2 --seed 310", towns: "5x5-r2", set: "310-any-2", seeds: [310, 311] }
+}
+
+test "saving a puzzle again replaces its own pages, and no other puzzle's" with scenarios {
+  other = each(
+    "--districts 5 --size 3 --rivers 1 --seed 7",
+    "--districts 3 --size 3 --rivers 1 --seed 7",
+    "--districts 3 --size 5 --rivers 2 --seed 7",
+    "--districts 3 --size 5 --rivers 1 --seed 8",
+  )
+  options = "--districts 3 --size 5 --rivers 1 --seed 7"
+  pages = ["town-3x5-r1-7-key.svg", "town-3x5-r1-7-sheet.svg"]
+  with_tool(() => {
+    for page in pages { write_file(page, "old") }
+    expect run_command(other).exit_code == 0
+    for page in pages { expect read_file(page) == "old" }
+
+    expect run_command(options).exit_code == 0
+    for page in pages {
+      expect (read_file(page) else "").contains(">districts {options}<")
+    }
+  })
+}
+
+test "a sheet isn't saved without its key" with scenarios {
+  with_tool(() => {
+    write_file("town-5x3-r2-1-key.svg/in the way", "")
+    result = run_command("--size 3 --seed 1")
+    expect result.exit_code == 1 and result.stderr.contains("key.svg")
+    expect read_file("town-5x3-r2-1-sheet.svg") is none
+  })
+}
+
+test "a set stops at the first file that can't be saved" with scenarios {
+  case = set_of_two()
+  (names, blocked) = (case.files(), each(0..6))
+  with_tool(() => {
+    write_file("class/{names[blocked]}/in the way", "")
+    result = run_command("{case.options} --out class")
+    expect result.exit_code == 1 and result.stderr.contains(names[blocked])
+    expect result.stdout == printed("class", names[..blocked])
+    for at, name in names {
+      expect (read_file("class/{name}") is not none) == (at < blocked)
+    }
+  })
+}
+
+test "wherever access is denied, the message names the path and says what to try" with scenarios {
+  case = set_of_two()
+  denied = each(["class"] + case.files().map(name => "class/{name}"))
+  with_tool(() => {
+    scenarios.main_host().edit_disk(disk => { disk.denied = [denied] })
+    result = run_command("{case.options} --out class")
+    expect result.exit_code == 1
+    expect result.stderr
+      == "districts: \"{denied}\": access is denied."
+        + " If the path goes through a link, name the real folder\n"
+  })
+}
+
+test "any other failure to save gives just the path and the reason" with scenarios {
+  (folder, message) = each(
+    ("notes", `"notes": it isn't a folder`),
+    ("blocked", `"blocked/town-5x5-r2-4-key.svg": it's a folder`),
+    (".", `"./town-5x5-r2-4-key.svg": the disk is full`),
+  )
+  with_tool(() => {
+    write_file("blocked/town-5x5-r2-4-key.svg/in the way", "")
+    if folder == "." {
+      scenarios.main_host().edit_disk(disk => { disk.free_bytes = 0 })
+    }
+
+    expect run_command("--seed 4 --out {folder}")
+      == CommandResult { exit_code: 1, stderr: "districts: {message}\n" }
+  })
+}
+
+test "a page that can't be saved is reported" with scenarios {
+  with_tool(() => {
+    result = run_command("--size 3 --out notes")
+    expect result.exit_code == 1 and result.stdout == "" and result.stderr.contains("notes")
+  })
+}
