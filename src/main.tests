@@ -32,6 +32,15 @@ test "the default is five districts of five with two rivers, in the current fold
   })
 }
 
+test "-o makes every folder in its path, and 0 is a seed like any other" with scenarios {
+  names: List<Text> = ["town-5x5-r2-0-key.svg", "town-5x5-r2-0-sheet.svg"]
+  with_tool(() => {
+    expect run_command("-o period2/maps --seed 0")
+      == CommandResult { stdout: printed("period2/maps", names) }
+    for name in names { expect saved("period2/maps/{name}").contains(">Town 0<") }
+  })
+}
+
 test "it saves the pages of the puzzle that the options name" with scenarios {
   options = "--districts 3 --size 5 --rivers 1 --seed 7"
   puzzle =
@@ -96,11 +105,16 @@ test "a town that can't be made is refused" with scenarios {
     ("--level any", "--level"),
     ("--count 0", "--count"),
     ("--count 41", "--count"),
+    ("--count 41 --seed 1", "--count"),
     ("--count some", "--count"),
     ("--example=yes", "--example"),
     ("--districts 4 --size 4 --example", "takes 9 of the 16 households"),
     ("--districts 4 --size 4 --count 2", "takes 9 of the 16 households"),
     ("--districts 4 --size 4 --rivers 0 --level easy", "takes 9 of the 16 households"),
+    (
+      "--districts 4 --size 6 --rivers 0 --level easy --seed 1",
+      "no smaller party can win this town, since that takes 12 of the 24 households",
+    ),
     ("--districts 7 --size 7 --rivers 0 --level easy --seed 1", "with no rivers is hard"),
     ("--districts 3 --size 3 --rivers 0 --level hard", "with no rivers is medium"),
   )

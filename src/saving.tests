@@ -1,6 +1,6 @@
 // Tests which files the command replaces, and what it does when it can't save one.
 import server/scenarios { CommandResult, read_file, run_command, write_file }
-import ./main { printed, with_tool }
+import ./main { printed, saved, with_tool }
 import ./sets { SetCase }
 
 fn set_of_two() -> SetCase {
@@ -28,6 +28,21 @@ test "saving a puzzle again replaces its own pages, and no other puzzle's" with 
   })
 }
 
+test "a set replaces an old page of the town that it finds" with scenarios {
+  case = SetCase {
+    options: "--level easy --count 1 --seed 7",
+    towns: "5x5-r2",
+    set: "7-easy-1",
+    seeds: [13],
+  }
+
+  with_tool(() => {
+    write_file("town-5x5-r2-13-key.svg", "old")
+    expect run_command(case.options) == CommandResult { stdout: printed(".", case.files()) }
+    expect saved("town-5x5-r2-13-key.svg").contains(">Town 13<")
+  })
+}
+
 test "a sheet isn't saved without its key" with scenarios {
   with_tool(() => {
     write_file("town-5x3-r2-1-key.svg/in the way", "")
@@ -42,9 +57,12 @@ test "a set stops at the first file that can't be saved" with scenarios {
   (names, blocked) = (case.files(), each(0..6))
   with_tool(() => {
     write_file("class/{names[blocked]}/in the way", "")
-    result = run_command("{case.options} --out class")
-    expect result.exit_code == 1 and result.stderr.contains(names[blocked])
-    expect result.stdout == printed("class", names[..blocked])
+    expect run_command("{case.options} --out class") == CommandResult {
+      exit_code: 1,
+      stdout: printed("class", names[..blocked]),
+      stderr: "districts: \"class/{names[blocked]}\": it's a folder\n",
+    }
+
     for at, name in names {
       expect (read_file("class/{name}") is not none) == (at < blocked)
     }
