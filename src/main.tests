@@ -19,6 +19,9 @@ pub fn files_in(folder: Str) -> List<Text> {
   names
 }
 
+// A town's two files, in the order in which they're saved. `town` is like "5x5-r2-1".
+pub fn pages_of(town: Str) -> List<Text> { ["town-{town}-key.svg", "town-{town}-sheet.svg"] }
+
 pub fn printed(folder: Str, names: [Text]) -> Text {
   names.map(name => "{folder}/{name}\n").join("")
 }
@@ -33,7 +36,7 @@ test "the default is five districts of five with two rivers, in the current fold
 }
 
 test "-o makes every folder in its path, and 0 is a seed like any other" with scenarios {
-  names: List<Text> = ["town-5x5-r2-0-key.svg", "town-5x5-r2-0-sheet.svg"]
+  names = pages_of("5x5-r2-0")
   with_tool(() => {
     expect run_command("-o period2/maps --seed 0")
       == CommandResult { stdout: printed("period2/maps", names) }
@@ -49,8 +52,8 @@ test "it saves the pages of the puzzle that the options name" with scenarios {
   with_tool(() => {
     expect run_command("{options} --out class")
       == CommandResult { stdout: "{name}-key.svg\n{name}-sheet.svg\n" }
-    expect read_file("{name}-key.svg") == key.draw(puzzle, 7, "districts {options}")
-    expect read_file("{name}-sheet.svg")
+    expect saved("{name}-key.svg") == key.draw(puzzle, 7, "districts {options}")
+    expect saved("{name}-sheet.svg")
       == sheet.draw(puzzle.town, puzzle.households, 7, "districts {options}")
   })
 }
@@ -67,15 +70,14 @@ test "the saved pages give their own puzzle's rules and number to win" with scen
     ("--districts 4 --size 5 --seed 1", "4x5-r2-1", true, 3, false),
   )
   with_tool(() => {
-    expect run_command(options)
-      == CommandResult { stdout: "./town-{name}-key.svg\n./town-{name}-sheet.svg\n" }
+    expect run_command(options) == CommandResult { stdout: printed(".", pages_of(name)) }
 
-    sheet_page = read_file("town-{name}-sheet.svg") else panic("no sheet")
+    sheet_page = saved("town-{name}-sheet.svg")
     expect sheet_page.contains("wins at least {to_win} of them")
     expect sheet_page.contains("A district can cross a river only at a bridge.") == has_river
     expect sheet_page.contains("A river may run through a district") == has_river
 
-    key_page = read_file("town-{name}-key.svg") else panic("no key")
+    key_page = saved("town-{name}-key.svg")
     expect key_page.contains("The only way that Purple wins {to_win} or more")
     expect key_page.contains("One way that Gold wins {to_win} or more")
     expect key_page.contains("Beating Gold with fewer than {to_win} districts") == has_ties
@@ -88,7 +90,7 @@ test "--level saves the first puzzle of that level, under its own seed" with sce
       == CommandResult { stdout: "./town-5x5-r2-13-key.svg\n./town-5x5-r2-13-sheet.svg\n" }
     expect run_command("--seed 13 --out alone").exit_code == 0
     expect files_in("alone").size == 2
-    for page in ["town-5x5-r2-13-key.svg", "town-5x5-r2-13-sheet.svg"] {
+    for page in pages_of("5x5-r2-13") {
       expect saved(page) == saved("alone/{page}")
       expect saved(page).contains(">Town 13<") and saved(page).contains(" --seed 13<")
     }
@@ -133,6 +135,6 @@ test "a seed that makes no puzzle is reported, and nothing is saved" with scenar
       stderr: "districts: found no puzzle for seed 89761. Try another\n",
     }
 
-    for page in ["key", "sheet"] { expect read_file("town-3x3-r3-89761-{page}.svg") is none }
+    for page in pages_of("3x3-r3-89761") { expect read_file(page) is none }
   })
 }

@@ -1,6 +1,6 @@
 // Tests which files the command replaces, and what it does when it can't save one.
 import server/scenarios { CommandResult, read_file, run_command, write_file }
-import ./main { printed, saved, with_tool }
+import ./main { pages_of, printed, saved, with_tool }
 import ./sets { SetCase }
 
 fn set_of_two() -> SetCase {
@@ -15,16 +15,14 @@ test "saving a puzzle again replaces its own pages, and no other puzzle's" with 
     "--districts 3 --size 5 --rivers 1 --seed 8",
   )
   options = "--districts 3 --size 5 --rivers 1 --seed 7"
-  pages = ["town-3x5-r1-7-key.svg", "town-3x5-r1-7-sheet.svg"]
+  pages = pages_of("3x5-r1-7")
   with_tool(() => {
     for page in pages { write_file(page, "old") }
     expect run_command(other).exit_code == 0
     for page in pages { expect read_file(page) == "old" }
 
     expect run_command(options).exit_code == 0
-    for page in pages {
-      expect (read_file(page) else "").contains(">districts {options}<")
-    }
+    for page in pages { expect saved(page).contains(">districts {options}<") }
   })
 }
 
@@ -96,12 +94,5 @@ test "any other failure to save gives just the path and the reason" with scenari
 
     expect run_command("--seed 4 --out {folder}")
       == CommandResult { exit_code: 1, stderr: "districts: {message}\n" }
-  })
-}
-
-test "a page that can't be saved is reported" with scenarios {
-  with_tool(() => {
-    result = run_command("--size 3 --out notes")
-    expect result.exit_code == 1 and result.stdout == "" and result.stderr.contains("notes")
   })
 }

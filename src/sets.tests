@@ -4,21 +4,37 @@ import ./main { command_at_foot, files_in, printed, saved, with_tool }
 import ./reader { between }
 
 // `towns` begins each file's name, and `set` ends the names of the set's two.
-pub data SetCase { options: Text, towns: Text, set: Text, seeds: List<Int> }
+pub data SetCase { options: Text, towns: Text, set: Text, seeds: List<u64> }
 
+pub fn SetCase.pages_of(self, seed: u64) -> List<Text> { main.pages_of("{@towns}-{seed}") }
+pub fn SetCase.sheet_of(self, seed: u64) -> Text { "town-{@towns}-{seed}-sheet.svg" }
+pub fn SetCase.answers_file(self) -> Text { "set-{@towns}-{@set}-answers.html" }
+pub fn SetCase.sheets_file(self) -> Text { "set-{@towns}-{@set}-sheets.html" }
+
+// All that the set saves, in order.
 pub fn SetCase.files(self) -> List<Text> {
-  var names = List<Text>()
-  for seed in @seeds {
-    for page in ["key", "sheet"] { names.push("town-{@towns}-{seed}-{page}.svg") }
-  }
+  @seeds.flat_map(seed => @pages_of(seed)) + [@answers_file(), @sheets_file()]
+}
 
-  for pages in ["answers", "sheets"] { names.push("set-{@towns}-{@set}-{pages}.html") }
-  names
+// The command at the foot of each saved sheet makes that sheet and its key again, byte for byte.
+pub fn SetCase.expect_each_town_is_made_alone(self) {
+  for seed in @seeds {
+    expect run_command("{command_at_foot(saved(@sheet_of(seed)))} --out alone")
+      == CommandResult { stdout: printed("alone", @pages_of(seed)) }
+    for name in @pages_of(seed) { expect saved(name) == saved("alone/{name}") }
+  }
+}
+
+// And the command at the foot of the saved answers makes every file again.
+pub fn SetCase.expect_it_is_made_again(self) {
+  expect run_command("{command_at_foot(saved(@answers_file()))} --out again")
+    == CommandResult { stdout: printed("again", @files()) }
+  for name in @files() { expect saved(name) == saved("again/{name}") }
 }
 
 // A printed page of answers relies on these seeds, so if they change, mend the code.
 pub fn each_set() -> SetCase {
-  (options, towns, set, seeds): (Str, Str, Str, List<Int>) = each(
+  (options, towns, set, seeds): (Str, Str, Str, List<u64>) = each(
     ("--count 6 --seed 310", "5x5-r2", "310-any-6", [310, 311, 312, 313, 314, 316]),
     ("--level medium --count 3 --seed 27", "5x5-r2", "27-medium-3", [27, 28, 30]),
     ("--level hard --count 2 --seed 222", "5x5-r2", "222-hard-2", [222, 227]),
@@ -48,14 +64,9 @@ pub fn each_set() -> SetCase {
 
 test "--count saves each puzzle just as it's saved alone, and then the set's files" with scenarios {
   case = each_set()
-  names = case.files()
   with_tool(() => {
-    expect run_command(case.options) == CommandResult { stdout: printed(".", names) }
-    for pair in names[..names.size - 2].chunks(2) {
-      expect run_command("{command_at_foot(saved(pair[1]))} --out alone")
-        == CommandResult { stdout: printed("alone", pair) }
-      for name in pair { expect saved(name) == saved("alone/{name}") }
-    }
+    expect run_command(case.options) == CommandResult { stdout: printed(".", case.files()) }
+    case.expect_each_town_is_made_alone()
   })
 }
 
@@ -63,8 +74,8 @@ test "the file of sheets has each sheet in order, and nothing else" with scenari
   case = each_set()
   with_tool(() => {
     expect run_command(case.options).exit_code == 0
-    file = saved("set-{case.towns}-{case.set}-sheets.html")
-    sheets = case.seeds.map(seed => saved("town-{case.towns}-{seed}-sheet.svg"))
+    file = saved(case.sheets_file())
+    sheets = case.seeds.map(seed => saved(case.sheet_of(seed)))
     expect between(file, "<body>\n", "</body>") == [sheets.join("")]
     for word in [
       "easy", "medium", "hard", "evel", "ways", "patch", "href", "src=", "url(", "@import",
@@ -79,14 +90,11 @@ test "the file of answers has each town in order, and a command that makes the s
   case = each_set()
   with_tool(() => {
     expect run_command(case.options).exit_code == 0
-    file = saved("set-{case.towns}-{case.set}-answers.html")
+    file = saved(case.answers_file())
     expect between(file, ">Town ", "<") == case.seeds.map(seed => "{seed}")
     feet = between(file, "<svg xmlns", "<svg xmlns").map(page => command_at_foot(page))
     expect feet == List.filled(case.seeds.size.ceil_div(6), feet[0])
-
-    expect run_command("{feet[0]} --out again")
-      == CommandResult { stdout: printed("again", case.files()) }
-    for name in case.files() { expect saved(name) == saved("again/{name}") }
+    case.expect_it_is_made_again()
   })
 }
 
