@@ -1,7 +1,7 @@
-import ./class_set { Request }
 import ./maker { Recipe }
 import ./marks
 import ./reader { between }
+import ./request { Request }
 import ./shape { Shape }
 
 fn towns_on(page: Str) -> List<Text> { between(page, `class="answer"`, `class="answer"`) }
@@ -51,7 +51,7 @@ test "the towns are six to a page, in reading order, and every page has the comm
   (count, expected) =
     each((1, [1]), (5, [5]), (6, [6]), (7, [6, 1]), (12, [6, 6]), (40, [6, 6, 6, 6, 6, 6, 4]))
   start = Recipe { shape: Shape { districts: 5, district_size: 5 }, rivers: 2, seed: 1 }
-  entries = class_set.choose(Request { start, level: none, count })
+  entries = class_set.choose(Request { start, count })
   pages = draw(entries, "how to make it again")
   expect pages.map(page => towns_on(page).size) == expected
   for at, shown in pages.flat_map(page => towns_on(page)) {

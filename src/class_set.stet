@@ -3,17 +3,13 @@
 import ./lots { Lots }
 import ./maker { Recipe }
 import ./puzzle { Puzzle }
+import ./request { Request }
 import ./rules
 import ./search { Catalog }
 import ./town { Town }
 import ./ways { Level, Ways }
 
 pub const most_skips_in_a_row = 200
-
-pub type Count = Int where 1 <= it <= 40
-
-// `start` has the first seed to try. Without a level, any will do.
-pub data Request { start: Recipe, level: Level?, count: Count }
 
 pub data Entry { recipe: Recipe, puzzle: Puzzle }
 
@@ -23,24 +19,22 @@ pub data OnlyLevel { level: Level }
 pub type Stop = too_many_skips | no_more_seeds
 pub data TooFew { found: Size, stop: Stop }
 
-fn Request.allows(self, level: Level) -> Bool { @level is none or @level == level }
-
 // Refuses what no seed could give, since skipping 200 large towns would take minutes.
-fn Request.check(self) {
-  shape = @start.shape
+fn check(request: Request) {
+  shape = request.start.shape
   if shape.minority_size() is none { fail maker.Failure.minority_cannot_win }
-  if @start.rivers > 0 { return }
+  if request.start.rivers > 0 { return }
   level = Ways.of(Catalog(Town { shape, rivers: [] })).level()
-  if not @allows(level) { fail OnlyLevel { level } }
+  if not request.allows(level) { fail OnlyLevel { level } }
 }
 
-spec fn Request.is_met_by(self, entry: Entry) -> Bool {
-  entry.recipe.shape == @start.shape
-    and entry.puzzle.town.shape == @start.shape
-    and entry.recipe.rivers == @start.rivers
-    and entry.puzzle.town.rivers.size == @start.rivers
-    and entry.recipe.seed >= @start.seed
-    and (@level is none or @level == entry.puzzle.ways.level())
+spec fn is_as_requested(request: Request, entry: Entry) -> Bool {
+  entry.recipe.shape == request.start.shape
+    and entry.puzzle.town.shape == request.start.shape
+    and entry.recipe.rivers == request.start.rivers
+    and entry.puzzle.town.rivers.size == request.start.rivers
+    and entry.recipe.seed >= request.start.seed
+    and (request.level is none or request.level == entry.puzzle.ways.level())
 }
 
 spec fn is_made_alone_too(entry: Entry) -> Bool {
@@ -57,39 +51,39 @@ spec fn are_in_order_and_differ(entries: [Entry]) -> Bool {
 }
 
 // Returns none if the seed is to be skipped.
-fn Request.entry_for(self, seed: u64, taken: [Entry]) -> Entry? {
-  recipe = Recipe { ..@start, seed }
+fn entry_for(request: Request, seed: u64, taken: [Entry]) -> Entry? {
+  recipe = Recipe { ..request.start, seed }
   puzzle = maker.make(recipe) catch :gave_up { return none }
-  if not @allows(puzzle.ways.level()) { return none }
+  if not request.allows(puzzle.ways.level()) { return none }
   if taken.any(entry => entry.puzzle.answer == puzzle.answer) { return none }
   Entry { recipe, puzzle }
 }
 
 pub fn choose(request: Request) -> List<Entry> {
   claim if succeeds {
-    result.size == request.count and are_in_order_and_differ(result)
+    result.size == (request.count else 1) and are_in_order_and_differ(result)
   }
 
   claim if succeeds {
-    every entry in result { request.is_met_by(entry) and is_made_alone_too(entry) }
+    every entry in result { is_as_requested(request, entry) and is_made_alone_too(entry) }
   }
 
-  request.check()
+  check(request)
   var taken = List<Entry>(), seed = request.start.seed, skips = 0
   loop {
     invariant seed >= request.start.seed and are_in_order_and_differ(taken)
     invariant every entry in taken {
-      request.is_met_by(entry) and is_made_alone_too(entry) and entry.recipe.seed < seed
+      is_as_requested(request, entry) and is_made_alone_too(entry) and entry.recipe.seed < seed
     }
 
-    if request.entry_for(seed, taken) is some(entry) {
+    if entry_for(request, seed, taken) is some(entry) {
       taken.push(entry)
       skips = 0
     } else {
       skips += 1
     }
 
-    if taken.size == request.count { return taken }
+    if taken.size == request.puzzle_count() { return taken }
     if skips == most_skips_in_a_row { fail TooFew { found: taken.size, stop: :too_many_skips } }
     seed = seed.checked_add(1) else fail TooFew { found: taken.size, stop: :no_more_seeds }
   }

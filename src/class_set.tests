@@ -1,4 +1,5 @@
 import ./model
+import ./request { Count }
 import ./rivers { RiverCount }
 import ./shape { Shape, Side }
 

@@ -3,10 +3,11 @@ import cli
 import io
 import ./answers
 import ./booklet
-import ./class_set { Count, Entry, OnlyLevel, Request, TooFew }
+import ./class_set { Entry, OnlyLevel, TooFew }
 import ./key
 import ./lots { Lots }
 import ./maker { Recipe }
+import ./request { Count, Request }
 import ./rivers { RiverCount }
 import ./shape { Shape, Side }
 import ./sheet
@@ -30,27 +31,27 @@ data Options {
 
 Options is cli.Cli { level as "--level", out as "-o --out FOLDER" }
 
+fn Options.request(self) -> Request {
+  shape = Shape { districts: @districts, district_size: @size }
+  seed = @seed else u64(Random.below(fresh_seeds))
+  start = Recipe { shape, rivers: @rivers, seed }
+  Request { start, level: @level, count: @count, with_example: @example }
+}
+
 // A file's name holds all that its towns are made from, so it never replaces another puzzle's or
 // set's.
 fn name_of(recipe: Recipe) -> Text {
   "{recipe.shape.districts}x{recipe.shape.district_size}-r{recipe.rivers}-{recipe.seed}"
 }
 
-// `set_options` are those that only the foot of a set's answers has.
-fn command_for(recipe: Recipe, with_example: Bool, set_options: Str = "") -> Text {
-  example_option = if with_example { " --example" } else { "" }
-  "districts --districts {recipe.shape.districts} --size {recipe.shape.district_size}"
-    + " --rivers {recipe.rivers} --seed {recipe.seed}{set_options}{example_option}"
-}
-
-fn sheet_of(entry: Entry, with_example: Bool) -> Text {
+fn sheet_of(request: Request, entry: Entry) -> Text {
   (recipe, puzzle) = (entry.recipe, entry.puzzle)
-  example: Lots? = if with_example { puzzle.example() } else { none }
+  example: Lots? = if request.with_example { puzzle.example() } else { none }
   sheet.draw(
     puzzle.town,
     puzzle.households,
     recipe.seed,
-    command_for(recipe, with_example),
+    request.narrowed_to(recipe).foot(),
     example,
   )
 }
@@ -62,20 +63,18 @@ fn save(folder: Path, file_name: Str, contents: Str) {
 }
 
 // The key goes first, so that a failure never leaves a sheet without one.
-fn save_pages(folder: Path, entry: Entry, with_example: Bool) {
+fn save_pages(folder: Path, request: Request, entry: Entry) {
   recipe = entry.recipe
   name = "town-{name_of(recipe)}"
-  command = command_for(recipe, with_example)
-  save(folder, "{name}-key.svg", key.draw(entry.puzzle, recipe.seed, command))
-  save(folder, "{name}-sheet.svg", sheet_of(entry, with_example))
+  foot = request.narrowed_to(recipe).foot()
+  save(folder, "{name}-key.svg", key.draw(entry.puzzle, recipe.seed, foot))
+  save(folder, "{name}-sheet.svg", sheet_of(request, entry))
 }
 
 // The answers go first, for the same reason.
-fn save_set(folder: Path, request: Request, entries: [Entry], with_example: Bool) {
-  name = "set-{name_of(request.start)}-{request.level?.name else "any"}-{request.count}"
-  level_option = if request.level is some(level) { " --level {level.name}" } else { "" }
-  command = command_for(request.start, with_example, "{level_option} --count {request.count}")
-  answer_pages = answers.draw(entries, command)
+fn save_set(folder: Path, request: Request, entries: [Entry]) {
+  name = "set-{name_of(request.start)}-{request.level?.name else "any"}-{request.puzzle_count()}"
+  answer_pages = answers.draw(entries, request.foot())
   save(
     folder,
     "{name}-answers.html",
@@ -84,7 +83,7 @@ fn save_set(folder: Path, request: Request, entries: [Entry], with_example: Bool
   save(
     folder,
     "{name}-sheets.html",
-    booklet.bind("Draw the Voting Districts", entries.map(entry => sheet_of(entry, with_example))),
+    booklet.bind("Draw the Voting Districts", entries.map(entry => sheet_of(request, entry))),
   )
 }
 
@@ -107,36 +106,32 @@ fn why_too_few(request: Request, too_few: TooFew) -> LogLine {
       "{skips} seeds in a row were skipped. Try {fewer}another size or number of rivers"
   }
 
-  "found only {too_few.found} of {request.count} puzzles before {why}"
+  "found only {too_few.found} of {request.puzzle_count()} puzzles before {why}"
 }
 
 // Nothing is saved until every puzzle has been found.
-fn make_and_save(options: Options, request: Request) {
-  entries: List<Entry> = if options.level is none and options.count is none {
-    [Entry { recipe: request.start, puzzle: maker.make(request.start) }]
-  } else {
+fn make_and_save(request: Request, folder: Path) {
+  entries: List<Entry> = if request.is_a_search() {
     class_set.choose(request)
+  } else {
+    [Entry { recipe: request.start, puzzle: maker.make(request.start) }]
   }
 
-  folder: Path = options.out?.path() else "."
   io.make_folders(folder)
-  for entry in entries { save_pages(folder, entry, options.example) }
-  if options.count is not none { save_set(folder, request, entries, options.example) }
+  for entry in entries { save_pages(folder, request, entry) }
+  if request.is_for_a_set() { save_set(folder, request, entries) }
 }
 
 fn refuse(reason: LogLine) -> u8 { cli.report(cli.invalid("districts", reason)) }
 
 fn main() -> u8 {
   options = cli.read<Options>("districts") catch e { return cli.report(e) }
-  shape = Shape { districts: options.districts, district_size: options.size }
-  seed = options.seed else u64(Random.below(fresh_seeds))
-  start = Recipe { shape, rivers: options.rivers, seed }
-  request = Request { start, level: options.level, count: options.count else 1 }
-  make_and_save(options, request) catch failure {
+  request = options.request()
+  make_and_save(request, options.out?.path() else ".") catch failure {
     return match failure {
-      maker.Failure(:minority_cannot_win) => refuse(why_unwinnable(shape))
+      maker.Failure(:minority_cannot_win) => refuse(why_unwinnable(request.start.shape))
       maker.Failure(:gave_up) =>
-        io.report(1, "districts: found no puzzle for seed {seed}. Try another")
+        io.report(1, "districts: found no puzzle for seed {request.start.seed}. Try another")
       OnlyLevel(only) => refuse(why_only(only.level))
       TooFew(too_few) => io.report(1, "districts: {why_too_few(request, too_few)}")
       io.Error(e) if e.reason is :denied =>
