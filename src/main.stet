@@ -1,16 +1,12 @@
 // The command: makes one puzzle or a set, and saves the pages.
 import cli
 import io
-import ./answers
-import ./booklet
 import ./class_set { Entry, OnlyLevel, TooFew }
-import ./key
-import ./lots { Lots }
 import ./maker { Recipe }
+import ./output
 import ./request { Count, Request }
 import ./rivers { RiverCount }
 import ./shape { Shape, Side }
-import ./sheet
 import ./ways { Level }
 
 // A seed that the program picks is short enough to type in from a printed page.
@@ -36,55 +32,6 @@ fn Options.request(self) -> Request {
   seed = @seed else u64(Random.below(fresh_seeds))
   start = Recipe { shape, rivers: @rivers, seed }
   Request { start, level: @level, count: @count, with_example: @example }
-}
-
-// A file's name holds all that its towns are made from, so it never replaces another puzzle's or
-// set's.
-fn name_of(recipe: Recipe) -> Text {
-  "{recipe.shape.districts}x{recipe.shape.district_size}-r{recipe.rivers}-{recipe.seed}"
-}
-
-fn sheet_of(request: Request, entry: Entry) -> Text {
-  (recipe, puzzle) = (entry.recipe, entry.puzzle)
-  example: Lots? = if request.with_example { puzzle.example() } else { none }
-  sheet.draw(
-    puzzle.town,
-    puzzle.households,
-    recipe.seed,
-    request.narrowed_to(recipe).foot(),
-    example,
-  )
-}
-
-fn save(folder: Path, file_name: Str, contents: Str) {
-  path: Path = "{folder}/{file_name}"
-  io.save(path, contents)
-  Console.print("{path}")
-}
-
-// The key goes first, so that a failure never leaves a sheet without one.
-fn save_pages(folder: Path, request: Request, entry: Entry) {
-  recipe = entry.recipe
-  name = "town-{name_of(recipe)}"
-  foot = request.narrowed_to(recipe).foot()
-  save(folder, "{name}-key.svg", key.draw(entry.puzzle, recipe.seed, foot))
-  save(folder, "{name}-sheet.svg", sheet_of(request, entry))
-}
-
-// The answers go first, for the same reason.
-fn save_set(folder: Path, request: Request, entries: [Entry]) {
-  name = "set-{name_of(request.start)}-{request.level?.name else "any"}-{request.puzzle_count()}"
-  answer_pages = answers.draw(entries, request.foot())
-  save(
-    folder,
-    "{name}-answers.html",
-    booklet.bind("Draw the Voting Districts: Answers", answer_pages),
-  )
-  save(
-    folder,
-    "{name}-sheets.html",
-    booklet.bind("Draw the Voting Districts", entries.map(entry => sheet_of(request, entry))),
-  )
 }
 
 fn why_unwinnable(shape: Shape) -> LogLine {
@@ -117,9 +64,7 @@ fn make_and_save(request: Request, folder: Path) {
     [Entry { recipe: request.start, puzzle: maker.make(request.start) }]
   }
 
-  io.make_folders(folder)
-  for entry in entries { save_pages(folder, request, entry) }
-  if request.is_for_a_set() { save_set(folder, request, entries) }
+  output.save(folder, request, entries)
 }
 
 fn refuse(reason: LogLine) -> u8 { cli.report(cli.invalid("districts", reason)) }

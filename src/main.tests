@@ -1,7 +1,9 @@
 // Tests the options, and the pages of a single puzzle. The command's other tests are in
 // sets.tests, example.tests and saving.tests, and all of them use the helpers here.
 import server/scenarios { CommandResult, read_file, run_command }
+import ./key
 import ./reader { between }
+import ./sheet
 
 // Runs the real main on a simulated machine.
 pub fn with_tool(scene: fn()) {
