@@ -1,8 +1,9 @@
-// The command: makes one puzzle or a set, and saves the pages.
+// The command: reads the options, has the puzzles made and saved, and chooses the exit code.
 import cli
 import io
 import ./class_set { Entry, OnlyLevel, TooFew }
 import ./maker { Recipe }
+import ./messages
 import ./output
 import ./request { Count, Request }
 import ./rivers { RiverCount }
@@ -34,56 +35,31 @@ fn Options.request(self) -> Request {
   Request { start, level: @level, count: @count, with_example: @example }
 }
 
-fn why_unwinnable(shape: Shape) -> LogLine {
-  (needed, total) = (shape.fewest_to_win(), shape.household_count())
-  "no smaller party can win this town, since that takes {needed} of the {total} households"
+fn make_puzzles(request: Request) -> List<Entry> {
+  if request.is_a_search() { return class_set.choose(request) }
+  [Entry { recipe: request.start, puzzle: maker.make(request.start) }]
 }
 
-fn why_only(level: Level) -> LogLine {
-  "every town of this size with no rivers is {level.name}. Try that level, or add rivers"
-}
-
-// A count is advised with its seed, since a search from another seed may find fewer.
-fn why_too_few(request: Request, too_few: TooFew) -> LogLine {
-  (seed, skips) = (request.start.seed, class_set.most_skips_in_a_row)
-  fewer: LogLine = if too_few.found > 0 { "--seed {seed} --count {too_few.found}, or " } else { "" }
-  why: LogLine = match too_few.stop {
-    :no_more_seeds => "the seeds ran out. Try a lower --seed"
-    :too_many_skips =>
-      "{skips} seeds in a row were skipped. Try {fewer}another size or number of rivers"
-  }
-
-  "found only {too_few.found} of {request.puzzle_count()} puzzles before {why}"
-}
-
-// Nothing is saved until every puzzle has been found.
-fn make_and_save(request: Request, folder: Path) {
-  entries: List<Entry> = if request.is_a_search() {
-    class_set.choose(request)
-  } else {
-    [Entry { recipe: request.start, puzzle: maker.make(request.start) }]
-  }
-
-  output.save(folder, request, entries)
-}
-
+// Options that could never work exit with 2, like any other wrong ones.
 fn refuse(reason: LogLine) -> u8 { cli.report(cli.invalid("districts", reason)) }
+
+fn give_up(reason: LogLine) -> u8 { io.report(1, "districts: {reason}") }
 
 fn main() -> u8 {
   options = cli.read<Options>("districts") catch e { return cli.report(e) }
   request = options.request()
-  make_and_save(request, options.out?.path() else ".") catch failure {
+
+  // Nothing is saved until every puzzle has been found.
+  entries = make_puzzles(request) catch failure {
     return match failure {
-      maker.Failure(:minority_cannot_win) => refuse(why_unwinnable(request.start.shape))
-      maker.Failure(:gave_up) =>
-        io.report(1, "districts: found no puzzle for seed {request.start.seed}. Try another")
-      OnlyLevel(only) => refuse(why_only(only.level))
-      TooFew(too_few) => io.report(1, "districts: {why_too_few(request, too_few)}")
-      io.Error(e) if e.reason is :denied =>
-        io.report(1, "districts: {e}. If the path goes through a link, name the real folder")
-      io.Error(e) => io.report(1, "districts: {e}")
+      maker.Failure(:minority_cannot_win) => refuse(messages.unwinnable(request.start.shape))
+      OnlyLevel(only) => refuse(messages.only_level(only.level))
+      maker.Failure(:gave_up) => give_up(messages.no_puzzle(request.start.seed))
+      TooFew(shortfall) => give_up(messages.too_few(request, shortfall))
     }
   }
 
+  folder: Path = options.out?.path() else "."
+  output.save(folder, request, entries) catch e { return give_up(messages.not_saved(e)) }
   0
 }
