@@ -3,18 +3,25 @@ import markup
 import ./class_set { Entry }
 import ./drawing { Frame }
 import ./key
+import ./layout { Paper, margin }
 import ./patches
+
+pub const title = "{layout.title}: Answers"
+const paper = Paper.upright
 
 const columns = 2
 const towns_per_page = 6
-const column_step = 376
-const row_step = 312
 const town_width = 354
 const tallest_map = 250
 
+// The outer columns reach the margins.
+const column_step = (paper.right_margin() - margin - town_width) / (columns - 1)
+const first_row_top = 104
+const row_step = 312
+
 fn town(entry: Entry, place: Size) -> Html {
   puzzle = entry.puzzle
-  (left, top) = (60 + place % columns * column_step, 104 + place / columns * row_step)
+  (left, top) = (margin + place % columns * column_step, first_row_top + place / columns * row_step)
 
   // A wide town gets a low frame, so that it stays close under its own heading.
   shape = puzzle.town.shape
@@ -34,21 +41,15 @@ fn town(entry: Entry, place: Size) -> Html {
     """
 }
 
-// `caption` says how to make the whole set again.
-pub fn draw(entries: [Entry], caption: Str) -> List<Text> {
+// Every page has the same `foot`, which makes the whole set again.
+pub fn draw(entries: [Entry], foot: Str) -> List<Text> {
   page_count = entries.size.ceil_div(towns_per_page)
   List.filled_by(page_count, page => {
     shown = entries[page * towns_per_page..].first_items(towns_per_page)
     body: Html = """
       {List.filled_by(shown.size, place => town(shown[place], place))}
-      <text x="425" y="1052" text-anchor="middle" font-size="12" fill="#666">{caption}</text>
+      {paper.draw_foot(foot)}
       """
-    drawing.page(
-      "Draw the Voting Districts: Answers",
-      "Page {page + 1} of {page_count}",
-      850,
-      1100,
-      body,
-    )
+    paper.draw_page(title, "Page {page + 1} of {page_count}", body)
   })
 }

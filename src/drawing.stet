@@ -129,21 +129,3 @@ pub fn map(
     </svg>
     """
 }
-
-// Returns a whole SVG file. Its units are hundredths of an inch. `corner` goes at the top right,
-// where it's seen in a stack of pages.
-pub fn page(title: Str, corner: Str, width: Int, height: Int, body: Html) -> Text {
-  svg: Html = """
-    <svg xmlns="http://www.w3.org/2000/svg" viewBox="0 0 {width} {height}"
-      width="{F64(width) / 100.0}in" height="{F64(height) / 100.0}in" stroke-linejoin="round"
-      font-family="Helvetica, Arial, sans-serif" font-size="17" fill="#2b2b33">
-    <title>{title}</title>
-    <rect width="{width}" height="{height}" fill="#fff"/>
-    <text x="60" y="85" font-size="32" font-weight="bold">{title}</text>
-    <text x="{width - 60}" y="85" text-anchor="end" font-size="22" font-weight="bold">{corner}</text>
-    {body}
-    </svg>
-
-    """
-  svg.text()
-}

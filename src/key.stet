@@ -2,11 +2,15 @@
 import markup
 import ./drawing { Frame }
 import ./election { Households, Party }
+import ./layout { Paper, margin }
 import ./lots { Lots }
 import ./patches
 import ./puzzle { Puzzle }
 import ./rules { Division }
 import ./shape { Shape }
+
+const title = "{layout.title}: Key"
+const paper = Paper.sideways
 
 const panel_width = 460
 const table_bottom = 780
@@ -58,7 +62,7 @@ fn Row.draw(self, top: Int) -> Html {
 fn note_on_ties(shape: Shape) -> Html {
   if not shape.allows_ties() { return "" }
   """
-    <text x="60" y="161">A tie counts for neither party. Beating Gold with fewer than {shape.seats_to_win()} districts doesn't meet the goal.</text>
+    <text x="{margin}" y="161">A tie counts for neither party. Beating Gold with fewer than {shape.seats_to_win()} districts doesn't meet the goal.</text>
     """
 }
 
@@ -81,19 +85,18 @@ fn panel(puzzle: Puzzle, heading: Str, division: Division, left: Int) -> Html {
     """
 }
 
-// `caption` says how to make this puzzle again.
-pub fn draw(puzzle: Puzzle, seed: u64, caption: Str) -> Text {
+pub fn draw(puzzle: Puzzle, seed: u64, foot: Str) -> Text {
   (to_win, ways) = (puzzle.town.shape.seats_to_win(), puzzle.ways)
   purple_heading = "The only way that Purple wins {to_win} or more"
   gold_heading = "One way that Gold wins {to_win} or more"
   body: Html = """
     {print_style}
-    <text x="60" y="113">Level: {ways.level().name}. The town can be cut in {ways.in_words()}, and just one meets the goal.</text>
-    <text x="60" y="137">Nobody moved, and nobody changed their vote. Only the boundaries differ.</text>
+    <text x="{margin}" y="113">Level: {ways.level().name}. The town can be cut in {ways.in_words()}, and just one meets the goal.</text>
+    <text x="{margin}" y="137">Nobody moved, and nobody changed their vote. Only the boundaries differ.</text>
     {note_on_ties(puzzle.town.shape)}
-    {panel(puzzle, purple_heading, puzzle.answer, 60)}
-    {panel(puzzle, gold_heading, puzzle.opposite, 580)}
-    <text x="550" y="806" text-anchor="middle" font-size="12" fill="#666">{caption}</text>
+    {panel(puzzle, purple_heading, puzzle.answer, margin)}
+    {panel(puzzle, gold_heading, puzzle.opposite, paper.right_margin() - panel_width)}
+    {paper.draw_foot(foot)}
     """
-  drawing.page("Draw the Voting Districts: Key", "Town {seed}", 1100, 850, body)
+  paper.draw_page(title, "Town {seed}", body)
 }

@@ -1,4 +1,4 @@
-// Judges where things are on the pages.
+// Judges where things are on the pages, by numbers of its own and not those of layout.stet.
 import ./answers
 import ./class_set { Entry }
 import ./key
@@ -10,17 +10,17 @@ import ./shape { Shape }
 import ./sheet
 
 const longest_recipe = "districts --districts 7 --size 7 --rivers 3 --seed 18446744073709551615"
-const longest_caption = "{longest_recipe} --example"
-const longest_set_caption = "{longest_recipe} --level medium --count 40 --example"
+const longest_foot = "{longest_recipe} --example"
+const longest_set_foot = "{longest_recipe} --level medium --count 40 --example"
 
 fn pages_of(puzzle: Puzzle) -> List<Text> {
   seed = u64.max_value()
   var pages: List<Text> = [
-    sheet.draw(puzzle.town, puzzle.households, seed, longest_caption),
-    key.draw(puzzle, seed, longest_caption),
+    sheet.draw(puzzle.town, puzzle.households, seed, longest_foot),
+    key.draw(puzzle, seed, longest_foot),
   ]
   for example in reader.district_of_each_result(puzzle) {
-    pages.push(sheet.draw(puzzle.town, puzzle.households, seed, longest_caption, example))
+    pages.push(sheet.draw(puzzle.town, puzzle.households, seed, longest_foot, example))
   }
 
   pages
@@ -28,7 +28,7 @@ fn pages_of(puzzle: Puzzle) -> List<Text> {
 
 fn full_page_of_answers(puzzle: Puzzle) -> Text {
   recipe = Recipe { shape: puzzle.town.shape, rivers: 3, seed: u64.max_value() }
-  answers.draw(List.filled(6, Entry { recipe, puzzle }), longest_set_caption)[0]
+  answers.draw(List.filled(6, Entry { recipe, puzzle }), longest_set_foot)[0]
 }
 
 test "text stays inside the margins, and overlaps no map, table or other text" {

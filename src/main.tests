@@ -28,7 +28,8 @@ pub fn printed(folder: Str, names: [Text]) -> Text {
   names.map(name => "{folder}/{name}\n").join("")
 }
 
-pub fn command_at_foot(page: Str) -> Text { between(page, ">districts ", "<")[0] }
+// The foot is a command, and this leaves out the program's name.
+pub fn options_at_foot(page: Str) -> Text { between(page, ">districts ", "<")[0] }
 
 test "the default is five districts of five with two rivers, in the current folder" with scenarios {
   with_tool(() => {

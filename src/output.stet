@@ -43,13 +43,9 @@ fn save_town(folder: Path, request: Request, entry: Entry) {
 fn save_set(folder: Path, request: Request, entries: [Entry]) {
   name = "set-{name_of(request.start)}-{request.level?.name else "any"}-{request.puzzle_count()}"
   answer_pages = answers.draw(entries, request.foot())
-  save_file(
-    folder,
-    "{name}-answers.html",
-    booklet.bind("Draw the Voting Districts: Answers", answer_pages),
-  )
+  save_file(folder, "{name}-answers.html", booklet.bind(answers.title, answer_pages))
   sheets = entries.map(entry => sheet_of(request, entry))
-  save_file(folder, "{name}-sheets.html", booklet.bind("Draw the Voting Districts", sheets))
+  save_file(folder, "{name}-sheets.html", booklet.bind(sheet.title, sheets))
 }
 
 // Prints each file's path once it's saved, and stops at the first that can't be.

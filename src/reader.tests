@@ -49,7 +49,7 @@ pub fn numbers(text: Str) -> List<Int> {
 }
 
 // A browser shows an error in place of a page whose tags don't pair up.
-pub fn expect_page(page: Str, caption: Str) {
+pub fn expect_page(page: Str, foot: Str) {
   expect_houses_show_their_party(page)
   var open = List<Text>()
   for tag in between(page, "<", ">") {
@@ -60,7 +60,7 @@ pub fn expect_page(page: Str, caption: Str) {
     }
   }
 
-  expect open.is_empty() and page.starts_with("<svg ") and page.contains(">{caption}</text>")
+  expect open.is_empty() and page.starts_with("<svg ") and page.contains(">{foot}</text>")
 }
 
 // A map has an <svg> of its own for the water, so it ends at the second closing tag.

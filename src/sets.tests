@@ -1,6 +1,6 @@
 // Tests what the command saves for a set, and what it says when a search falls short.
 import server/scenarios { CommandResult, run_command }
-import ./main { command_at_foot, files_in, printed, saved, with_tool }
+import ./main { options_at_foot, files_in, printed, saved, with_tool }
 import ./reader { between }
 
 // `towns` begins each file's name, and `set` ends the names of the set's two.
@@ -19,7 +19,7 @@ pub fn SetCase.files(self) -> List<Text> {
 // The command at the foot of each saved sheet makes that sheet and its key again, byte for byte.
 pub fn SetCase.expect_each_town_is_made_alone(self) {
   for seed in @seeds {
-    expect run_command("{command_at_foot(saved(@sheet_of(seed)))} --out alone")
+    expect run_command("{options_at_foot(saved(@sheet_of(seed)))} --out alone")
       == CommandResult { stdout: printed("alone", @pages_of(seed)) }
     for name in @pages_of(seed) { expect saved(name) == saved("alone/{name}") }
   }
@@ -27,7 +27,7 @@ pub fn SetCase.expect_each_town_is_made_alone(self) {
 
 // And the command at the foot of the saved answers makes every file again.
 pub fn SetCase.expect_it_is_made_again(self) {
-  expect run_command("{command_at_foot(saved(@answers_file()))} --out again")
+  expect run_command("{options_at_foot(saved(@answers_file()))} --out again")
     == CommandResult { stdout: printed("again", @files()) }
   for name in @files() { expect saved(name) == saved("again/{name}") }
 }
@@ -92,7 +92,7 @@ test "the file of answers has each town in order, and a command that makes the s
     expect run_command(case.options).exit_code == 0
     file = saved(case.answers_file())
     expect between(file, ">Town ", "<") == case.seeds.map(seed => "{seed}")
-    feet = between(file, "<svg xmlns", "<svg xmlns").map(page => command_at_foot(page))
+    feet = between(file, "<svg xmlns", "<svg xmlns").map(page => options_at_foot(page))
     expect feet == List.filled(case.seeds.size.ceil_div(6), feet[0])
     case.expect_it_is_made_again()
   })

@@ -2,8 +2,12 @@
 import markup
 import ./drawing { Frame, Point }
 import ./election { Households, Party }
+import ./layout { Paper, margin }
 import ./lots { Lots }
 import ./town { Town }
+
+pub const title = layout.title
+const paper = Paper.upright
 
 fn rules(town: Town) -> List<Text> {
   var lines: List<Text> = [
@@ -40,12 +44,12 @@ fn legend(households: Households, party: Party, at: Point) -> Html {
     """
 }
 
-// `caption` says how to make this puzzle again, and `example` is a district to shade.
+// `example` is a district to shade.
 pub fn draw(
   town: Town,
   households: Households,
   seed: u64,
-  caption: Str,
+  foot: Str,
   example: Lots? = none,
 ) -> Text {
   shape = town.shape
@@ -58,26 +62,32 @@ pub fn draw(
 
   var instructions = List<Html>()
   for at, line in lines {
-    instructions.push("<text x='60' y='{192 + 24 * at}'>{line}</text>\n")
+    instructions.push("<text x='{margin}' y='{192 + 24 * at}'>{line}</text>\n")
   }
 
   // There's room for four lines above the map, and it moves down for any more.
   map_top = 290 + 24 * max(lines.size - 4, 0)
-  frame = Frame { x: 60, y: map_top, width: 730, height: 910 - map_top }
+  frame = Frame {
+    x: margin,
+    y: map_top,
+    width: paper.right_margin() - margin,
+    height: 910 - map_top,
+  }
+
   body: Html = """
-    <text x="555" y="128" font-size="15">Name</text><path d="M602 130H790" stroke="#2b2b33"/>
+    <text x="555" y="128" font-size="15">Name</text><path d="M602 130H{paper.right_margin()}" stroke="#2b2b33"/>
     <g font-size="20" font-weight="bold" fill="#63339c">
-    <text x="60" y="128">Cut the town into {shape.districts} districts of {shape.district_size} households,</text>
-    <text x="60" y="155">so that Purple, the smaller party, wins at least {shape.seats_to_win()} of them.</text>
+    <text x="{margin}" y="128">Cut the town into {shape.districts} districts of {shape.district_size} households,</text>
+    <text x="{margin}" y="155">so that Purple, the smaller party, wins at least {shape.seats_to_win()} of them.</text>
     </g>
     {instructions}
     {drawing.map(town, households, frame, "", example)}
     {legend(households, :purple, Point { x: 180, y: 955 })}
     {legend(households, :gold, Point { x: 480, y: 955 })}
     <g text-anchor="middle">
-    <text x="425" y="1018" font-style="italic">There is exactly one way. Once you find it, ask: is it fair?</text>
-    <text x="425" y="1052" font-size="12" fill="#666">{caption}</text>
+    <text x="{paper.middle()}" y="1018" font-style="italic">There is exactly one way. Once you find it, ask: is it fair?</text>
+    {paper.draw_foot(foot, anchor: none)}
     </g>
     """
-  drawing.page("Draw the Voting Districts", "Town {seed}", 850, 1100, body)
+  paper.draw_page(title, "Town {seed}", body)
 }
