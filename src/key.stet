@@ -12,9 +12,15 @@ import ./shape { Shape }
 const title = "{layout.title}: Key"
 const paper = Paper.sideways
 
-const panel_width = 460
-const table_bottom = 780
+// Some lines of notes come first, and then two panels side by side. A panel's heading and result
+// hang from the notes, its table stands just above the foot, and its map gets the room in between.
+const notes_y = 113
+const line_height = 24
+const gap_above_heading = 41
+const gap_around_map = 12
+const table_bottom = paper.foot_y - 26
 const row_height = 23
+const panel_width = 460
 
 // Without this, a browser shrinks the key to fit across upright paper, inside margins of its own.
 const print_style: Html = "<style>@page \{ size: letter landscape; margin: 0 }</style>"
@@ -59,27 +65,34 @@ fn Row.draw(self, top: Int) -> Html {
     """
 }
 
+fn note_y(index: Int) -> Int { notes_y + index * line_height }
+
+// Every key has two notes, and this is the third.
 fn note_on_ties(shape: Shape) -> Html {
   if not shape.allows_ties() { return "" }
   """
-    <text x="{margin}" y="161">A tie counts for neither party. Beating Gold with fewer than {shape.seats_to_win()} districts doesn't meet the goal.</text>
+    <text x="{margin}" y="{note_y(2)}">A tie counts for neither party. Beating Gold with fewer than {shape.seats_to_win()} districts doesn't meet the goal.</text>
     """
 }
 
 fn panel(puzzle: Puzzle, heading: Str, division: Division, left: Int) -> Html {
-  // The note on ties takes a line above the panels.
-  map_top = if puzzle.town.shape.allows_ties() { 238 } else { 214 }
+  last_note = if puzzle.town.shape.allows_ties() { 2 } else { 1 }
+  heading_y = note_y(last_note) + gap_above_heading
+  result_y = heading_y + line_height
+
   rows = count_rows(puzzle, division)
   table_top = table_bottom - rows.size * row_height
   counts = List.filled_by(rows.size, at => rows[at].draw(table_top + at * row_height))
-  frame = Frame { x: 0, y: map_top, width: panel_width, height: table_top - map_top - 12 }
+
+  (map_top, map_bottom) = (result_y + gap_around_map, table_top - gap_around_map)
+  frame = Frame { x: 0, y: map_top, width: panel_width, height: map_bottom - map_top }
   overlay = patches.draw(puzzle.town, puzzle.households, division)
   """
     <g class="panel" transform="translate({left} 0)">
     {drawing.map(puzzle.town, puzzle.households, frame, overlay)}
     <g text-anchor="middle">
-    <text x="{panel_width / 2}" y="{map_top - 36}" font-size="21" font-weight="bold">{heading}</text>
-    <text x="{panel_width / 2}" y="{map_top - 12}">{result_of(puzzle.households, division)}</text>
+    <text x="{panel_width / 2}" y="{heading_y}" font-size="21" font-weight="bold">{heading}</text>
+    <text x="{panel_width / 2}" y="{result_y}">{result_of(puzzle.households, division)}</text>
     {counts}
     </g></g>
     """
@@ -91,8 +104,8 @@ pub fn draw(puzzle: Puzzle, seed: u64, foot: Str) -> Text {
   gold_heading = "One way that Gold wins {to_win} or more"
   body: Html = """
     {print_style}
-    <text x="{margin}" y="113">Level: {ways.level().name}. The town can be cut in {ways.in_words()}, and just one meets the goal.</text>
-    <text x="{margin}" y="137">Nobody moved, and nobody changed their vote. Only the boundaries differ.</text>
+    <text x="{margin}" y="{note_y(0)}">Level: {ways.level().name}. The town can be cut in {ways.in_words()}, and just one meets the goal.</text>
+    <text x="{margin}" y="{note_y(1)}">Nobody moved, and nobody changed their vote. Only the boundaries differ.</text>
     {note_on_ties(puzzle.town.shape)}
     {panel(puzzle, purple_heading, puzzle.answer, margin)}
     {panel(puzzle, gold_heading, puzzle.opposite, paper.right_margin() - panel_width)}

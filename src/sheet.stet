@@ -9,7 +9,28 @@ import ./town { Town }
 pub const title = layout.title
 const paper = Paper.upright
 
-fn rules(town: Town) -> List<Text> {
+// From the top down come the goal, the instructions, the map and the legend. The map gets all the
+// room between the instructions and the legend.
+const goal_y = 128
+const goal_line_height = 27
+const instructions_y = 192
+const line_height = 24
+const gap_above_map = 26
+const map_bottom = 910
+const legend_y = map_bottom + 45
+const question_y = paper.foot_y - 34
+
+// There's always room for this many instructions, and the map moves down for any more.
+const lines_reserved = 4
+
+fn instruction_y(index: Int) -> Int { instructions_y + index * line_height }
+
+fn map_frame(instruction_count: Size) -> Frame {
+  top = instruction_y(max(instruction_count, lines_reserved) - 1) + gap_above_map
+  Frame { x: margin, y: top, width: paper.right_margin() - margin, height: map_bottom - top }
+}
+
+fn rules_in_words(town: Town) -> List<Text> {
   var lines: List<Text> = [
     "Every household goes in exactly one district.",
     "A district is one piece: its squares join along their sides, not just at corners.",
@@ -36,6 +57,20 @@ fn about_example(households: Households, district: Lots) -> Html {
   "The gray district is only an example. With {purple} Purple and {gold} Gold, {outcome}."
 }
 
+fn instructions(town: Town, households: Households, example: Lots?) -> List<Html> {
+  var lines = List<Html>()
+  for rule in rules_in_words(town) { lines.push("• {rule}") }
+  if example is some(district) {
+    lines.push(about_example(households, district))
+    lines.push("It isn't a head start. Draw your own districts as if it weren't there.")
+  }
+
+  List.filled_by(
+    lines.size,
+    at => "<text x='{margin}' y='{instruction_y(at)}'>{lines[at]}</text>\n",
+  )
+}
+
 fn legend(households: Households, party: Party, at: Point) -> Html {
   count = households.of_party(party).count_ones()
   """
@@ -53,39 +88,19 @@ pub fn draw(
   example: Lots? = none,
 ) -> Text {
   shape = town.shape
-  var lines = List<Html>()
-  for rule in rules(town) { lines.push("• {rule}") }
-  if example is some(district) {
-    lines.push(about_example(households, district))
-    lines.push("It isn't a head start. Draw your own districts as if it weren't there.")
-  }
-
-  var instructions = List<Html>()
-  for at, line in lines {
-    instructions.push("<text x='{margin}' y='{192 + 24 * at}'>{line}</text>\n")
-  }
-
-  // There's room for four lines above the map, and it moves down for any more.
-  map_top = 290 + 24 * max(lines.size - 4, 0)
-  frame = Frame {
-    x: margin,
-    y: map_top,
-    width: paper.right_margin() - margin,
-    height: 910 - map_top,
-  }
-
+  lines = instructions(town, households, example)
   body: Html = """
-    <text x="555" y="128" font-size="15">Name</text><path d="M602 130H{paper.right_margin()}" stroke="#2b2b33"/>
+    <text x="555" y="{goal_y}" font-size="15">Name</text><path d="M602 {goal_y + 2}H{paper.right_margin()}" stroke="#2b2b33"/>
     <g font-size="20" font-weight="bold" fill="#63339c">
-    <text x="{margin}" y="128">Cut the town into {shape.districts} districts of {shape.district_size} households,</text>
-    <text x="{margin}" y="155">so that Purple, the smaller party, wins at least {shape.seats_to_win()} of them.</text>
+    <text x="{margin}" y="{goal_y}">Cut the town into {shape.districts} districts of {shape.district_size} households,</text>
+    <text x="{margin}" y="{goal_y + goal_line_height}">so that Purple, the smaller party, wins at least {shape.seats_to_win()} of them.</text>
     </g>
-    {instructions}
-    {drawing.map(town, households, frame, "", example)}
-    {legend(households, :purple, Point { x: 180, y: 955 })}
-    {legend(households, :gold, Point { x: 480, y: 955 })}
+    {lines}
+    {drawing.map(town, households, map_frame(lines.size), "", example)}
+    {legend(households, :purple, Point { x: 180, y: legend_y })}
+    {legend(households, :gold, Point { x: 480, y: legend_y })}
     <g text-anchor="middle">
-    <text x="{paper.middle()}" y="1018" font-style="italic">There is exactly one way. Once you find it, ask: is it fair?</text>
+    <text x="{paper.middle()}" y="{question_y}" font-style="italic">There is exactly one way. Once you find it, ask: is it fair?</text>
     {paper.draw_foot(foot, anchor: none)}
     </g>
     """
