@@ -1,9 +1,10 @@
 // Judges where things are on the pages, by numbers of its own and not those of layout.stet.
 import ./answers
+import ./areas { Area }
 import ./class_set { Entry }
 import ./key
 import ./maker { Recipe }
-import ./marks { Area, Mark }
+import ./marks { Mark }
 import ./puzzle { Puzzle }
 import ./reader
 import ./shape { Shape }

@@ -1,34 +1,11 @@
 // Works out where on a page each piece of text and each shape is painted. It knows just the SVG
 // that the pages use, and errs on the large side.
+import ./areas { Area }
 import ./reader { between }
 
-// Its units are the page's.
-pub data Area { left: F64, top: F64, right: F64, bottom: F64 }
-
-pub fn Area.holds(self, other: Area) -> Bool {
-  @left <= other.left and other.right <= @right and @top <= other.top and other.bottom <= @bottom
-}
-
-pub fn Area.overlaps(self, other: Area) -> Bool {
-  @left < other.right and other.left < @right and @top < other.bottom and other.top < @bottom
-}
-
-pub fn Area.shrunk(self, by: F64) -> Area {
-  Area { left: @left + by, top: @top + by, right: @right - by, bottom: @bottom - by }
-}
-
-fn Area.cut_to(self, window: Area?) -> Area {
-  limit = window else return self
-  Area {
-    left: max(@left, limit.left),
-    top: max(@top, limit.top),
-    right: min(@right, limit.right),
-    bottom: min(@bottom, limit.bottom),
-  }
-}
-
 // `words` is none for a shape. `group` is "map" or "row", if it's part of a map or a table's row.
-// `window` is where it can show at all, and `area` is already cut to that.
+// `window` is where it can show at all, and `area` is already cut to that. Both are in the page's
+// units.
 pub data Mark { tag: Text, words: Text?, group: Text?, window: Area?, area: Area }
 
 // What an element inherits. `across` is where its unit step to the right goes on the page.

@@ -1,5 +1,6 @@
 // Reads the districts' patches back from a drawn map, and judges the ground that they cover.
 import random
+import ./areas { Area, spanning }
 import ./election { Households }
 import ./key
 import ./model { Home }
@@ -9,32 +10,13 @@ import ./rivers { Corner, RiverCount, Stretch }
 import ./shape { Shape }
 import ./town { Town }
 
-// A box includes its edges, and may be just a line or a point.
-data Box { left: Int, top: Int, right: Int, bottom: Int }
-
-fn Box.grown(self, by: Int) -> Box {
-  Box { left: @left - by, top: @top - by, right: @right + by, bottom: @bottom + by }
-}
-
-fn Box.holds(self, other: Box) -> Bool {
-  @left <= other.left and other.right <= @right and @top <= other.top and other.bottom <= @bottom
-}
-
-fn Box.touches(self, other: Box) -> Bool {
-  @left <= other.right and other.left <= @right and @top <= other.bottom and other.top <= @bottom
-}
-
-fn spanning(x1: Int, y1: Int, x2: Int, y2: Int) -> Box {
-  Box { left: min(x1, x2), top: min(y1, y2), right: max(x1, x2), bottom: max(y1, y2) }
-}
-
-fn between_middles(a: Home, b: Home) -> Box {
+fn between_middles(a: Home, b: Home) -> Area {
   spanning(100 * a.x + 50, 100 * a.y + 50, 100 * b.x + 50, 100 * b.y + 50)
 }
 
-fn middle_of(home: Home) -> Box { between_middles(home, home) }
+fn middle_of(home: Home) -> Area { between_middles(home, home) }
 
-fn boxes(group: Str) -> List<Box> {
+fn blocks_in(group: Str) -> List<Area> {
   between(group, "<rect", "/>").map(rect => {
     [x, y, width, height, _] = numbers(rect) else panic("not a rounded rectangle")
     spanning(x, y, x + width, y + height)
@@ -42,12 +24,12 @@ fn boxes(group: Str) -> List<Box> {
 }
 
 // `inked` is all that the patch paints, with its outline.
-fn expect_to_keep_out(town: Town, district: [Home], inked: [Box]) {
+fn expect_to_keep_out(town: Town, district: [Home], inked: [Area]) {
   homes = model.all_homes(town)
-  land = between_middles(homes[0], homes[homes.size - 1]).grown(50)
-  expect inked.all(box => land.holds(box))
+  land = between_middles(homes[0], homes[homes.size - 1]).grown(50.0)
+  expect inked.all(block => land.holds(block))
   for home in homes {
-    expect district.has(home) == inked.any(box => box.touches(middle_of(home).grown(50)))
+    expect district.has(home) == inked.any(block => block.touches(middle_of(home).grown(50.0)))
   }
 
   // Where it's over a river, it's within 18 of a bridge's middle, which is between the rails.
@@ -57,19 +39,19 @@ fn expect_to_keep_out(town: Town, district: [Home], inked: [Box]) {
     for (end, toward) in [(from, to), (to, from)] {
       (x, y) = (100 * end.x, 100 * end.y)
       water = spanning(x, y, x + open * (toward.x - end.x), y + open * (toward.y - end.y))
-      expect not inked.any(box => box.touches(water))
+      expect not inked.any(block => block.touches(water))
     }
   }
 }
 
-fn expect_one_piece(town: Town, district: [Home], filled: [Box]) {
+fn expect_one_piece(town: Town, district: [Home], filled: [Area]) {
   // With no rivers at all, a step is just a shared side.
   dry = Town { ..town, rivers: [] }
   for home in district {
-    expect filled.any(box => box.holds(middle_of(home).grown(35)))
+    expect filled.any(block => block.holds(middle_of(home).grown(35.0)))
     for other in district.filter(other => model.can_step(dry, home, other)) {
-      path = between_middles(home, other).grown(10)
-      expect filled.any(box => box.holds(path)) == model.can_step(town, home, other)
+      path = between_middles(home, other).grown(10.0)
+      expect filled.any(block => block.holds(path)) == model.can_step(town, home, other)
     }
 
     // There's no hole where four of its squares meet, unless a river runs through that corner.
@@ -78,8 +60,8 @@ fn expect_one_piece(town: Town, district: [Home], filled: [Box]) {
       other => district.has(other)
     )
     is_wet = town.rivers.any(river => river.any(stretch => (stretch.to.x, stretch.to.y) == (x, y)))
-    corner = spanning(100 * x, 100 * y, 100 * x, 100 * y).grown(10)
-    expect filled.any(box => box.holds(corner)) == (is_inside and not is_wet)
+    corner = spanning(100 * x, 100 * y, 100 * x, 100 * y).grown(10.0)
+    expect filled.any(block => block.holds(corner)) == (is_inside and not is_wet)
   }
 }
 
@@ -89,13 +71,17 @@ fn expect_patches(map: Str, town: Town, division: [u64]) {
   expect drawn.size == division.size
   for at, patch in drawn {
     (outline, some(tint)) = patch.cut_text(`class="patch"`) else panic("no tint")
-    filled = boxes(tint)
-    expect boxes(outline) == filled
+    filled = blocks_in(tint)
+    expect blocks_in(outline) == filled
 
     district = model.homes_in(division[at])
     line_width = numbers(outline)[0]
     expect line_width > 0
-    expect_to_keep_out(town, district, filled.map(box => box.grown(line_width.ceil_div(2))))
+    expect_to_keep_out(
+      town,
+      district,
+      filled.map(block => block.grown(F64(line_width.ceil_div(2)))),
+    )
     expect_one_piece(town, district, filled)
   }
 }
