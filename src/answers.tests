@@ -8,25 +8,13 @@ fn towns_on(page: Str) -> List<Text> { between(page, `class="answer"`, `class="a
 
 fn heading_of(shown: Str) -> List<Text> { reader.wording(shown.cut_text(`class="map"`).0) }
 
-// Leaves out the frame, and the letters' size and places. Which squares they're on is still there.
-fn drawing_of(map: Str) -> List<Text> {
-  var parts = List<Text>()
-  for at, piece in (map.cut_text("viewBox").1 else panic("no view")).split_text(`class="labels"`)
-      .list() {
-    (labels, rest) = if at == 0 {
-      ("", piece)
-    } else {
-      (piece.cut_text("</g>").0, piece.cut_text("</g>").1 else "")
-    }
-
-    for label in between(labels, "<text", "</text>") {
-      parts.push("{reader.numbers(label).map(place => place / 100)} {label.cut('>').1 else ""}")
-    }
-
-    parts.push(rest)
-  }
-
-  parts
+// The letters' size and exact places differ from the key's, so this keeps just each one's square.
+fn drawing_of(map: Str) -> Text {
+  reader.unframed(map, "labels", group => {
+    between(group, "<text", "</text>")
+      .map(label => "{reader.numbers(label).map(place => place / 100)} {label.cut('>').1 else ""}")
+      .join(", ")
+  })
 }
 
 test "a town has its name, and the key's level, ways, result and lettered answer" {

@@ -96,11 +96,12 @@ test "a set's file of sheets has the examples too" with scenarios {
   })
 }
 
-// Leaves out the frame too, which moves down to make room for the example's lines.
-fn without_shading(map: Str) -> Text {
-  view = map.cut_text("viewBox").1 else panic("no view")
-  (below, some(rest)) = view.cut_text(`<g class="shading"`) else return view
-  "{below}{rest.cut_text("</g>").1 else panic("an unfinished group")}"
+// The frames are left out too, since they move down to make room for the example's lines.
+fn unshaded_maps(file: Str) -> List<Text> {
+  reader.maps(file).map(map => {
+    expect map.count(`class="shading"`) <= 1
+    reader.unframed(map, "shading", _ => "")
+  })
 }
 
 test "--example ends every foot, and changes no seed, town, key or answer" with scenarios {
@@ -115,8 +116,7 @@ test "--example ends every foot, and changes no seed, town, key or answer" with 
       expect between(file, ">districts ", "<")
         == between(plain, ">districts ", "<").map(command => "{command} --example")
       if name.contains("sheet") {
-        expect reader.maps(file).map(map => without_shading(map))
-          == reader.maps(plain).map(map => without_shading(map))
+        expect unshaded_maps(file) == unshaded_maps(plain)
       } else {
         expect file.replace(" --example<", "<") == plain
       }

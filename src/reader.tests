@@ -69,6 +69,20 @@ pub fn maps(page: Str) -> List<Text> {
     .map(rest => { rest.split_text("</svg>").list()[..2].join("</svg>") })
 }
 
+// Returns what a map draws, to compare it with one that's placed elsewhere on its page. So the
+// frame is left out, and each group of this class is replaced by what `rewrite` makes of it.
+pub fn unframed(map: Str, class: Str, rewrite: fn(Str) -> Text) -> Text {
+  view = map.cut_text("viewBox").1 else panic("no view")
+  pieces = view.split_text("<g class=\"{class}\"").list()
+  var drawn: Text = pieces[0]
+  for piece in pieces[1..] {
+    (group, some(rest)) = piece.cut_text("</g>") else panic("an unfinished group")
+    drawn += "{rewrite(group)}{rest}"
+  }
+
+  drawn
+}
+
 pub fn places(map: Str, class: Str) -> List<List<Int>> {
   between(map, "class=\"{class}\" transform=\"translate(", ")").map(place => numbers(place))
 }
