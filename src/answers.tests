@@ -2,7 +2,7 @@ import ./maker { Recipe }
 import ./marks
 import ./reader { between }
 import ./request { Request }
-import ./shape { Shape }
+import ./samples
 
 fn towns_on(page: Str) -> List<Text> { between(page, `class="answer"`, `class="answer"`) }
 
@@ -19,7 +19,7 @@ fn drawing_of(map: Str) -> Text {
 
 test "a town has its name, and the key's level, ways, result and lettered answer" {
   set_time_limit(120s)
-  puzzle = reader.each_puzzle()
+  puzzle = samples.each_puzzle()
   recipe = Recipe { shape: puzzle.town.shape, rivers: puzzle.town.rivers.size, seed: 17 }
   [page] = draw([Entry { recipe, puzzle }], "how to make it again") else panic("expected one page")
   reader.expect_page(page, "how to make it again")
@@ -38,7 +38,7 @@ test "a town has its name, and the key's level, ways, result and lettered answer
 test "the towns are six to a page, in reading order, and every page has the command" {
   (count, expected) =
     each((1, [1]), (5, [5]), (6, [6]), (7, [6, 1]), (12, [6, 6]), (40, [6, 6, 6, 6, 6, 6, 4]))
-  start = Recipe { shape: Shape { districts: 5, district_size: 5 }, rivers: 2, seed: 1 }
+  start = samples.recipe(5, 5, rivers: 2, seed: 1)
   entries = class_set.choose(Request { start, count })
   pages = draw(entries, "how to make it again")
   expect pages.map(page => towns_on(page).size) == expected
@@ -55,7 +55,7 @@ test "the towns are six to a page, in reading order, and every page has the comm
 }
 
 test "at 7 by 7, each letter is at least 7 points" {
-  recipe = Recipe { shape: Shape { districts: 7, district_size: 7 }, rivers: 3, seed: 1 }
+  recipe = samples.recipe(7, 7, rivers: 3, seed: 1)
   page = draw([Entry { recipe, puzzle: maker.make(recipe) }], "")[0]
   letters = marks.on(page).filter(mark => mark.group == "map" and mark.words is not none)
   expect letters.size == 49

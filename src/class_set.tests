@@ -1,11 +1,11 @@
 import ./model
 import ./request { Count }
 import ./rivers { RiverCount }
-import ./shape { Shape, Side }
+import ./samples
+import ./shape { Side }
 
 fn square(side: Side, rivers: RiverCount, seed: u64, level: Level?, count: Count) -> Request {
-  shape = Shape { districts: side, district_size: side }
-  Request { start: Recipe { shape, rivers, seed }, level, count }
+  Request { start: samples.recipe(side, side, rivers, seed), level, count }
 }
 
 fn seeds_of(request: Request) -> List<u64> { choose(request).map(entry => entry.recipe.seed) }
@@ -84,7 +84,7 @@ test "a size that no smaller party can win is refused as that, whatever the leve
 // The ticket's rules, with the ways counted and the answers compared by the slow model.
 test "it takes the seeds that the model takes" (seed: u32, level: Level?) {
   set_time_limit(120s)
-  start = Recipe { shape: Shape { districts: 5, district_size: 3 }, rivers: 1, seed }
+  start = samples.recipe(5, 3, rivers: 1, seed: seed)
   var expected = List<Entry>(), answers = List<Set<List<model.Home>>>(), skips = 0
   var recipe = start
   while expected.size < 5 and skips < 200 {

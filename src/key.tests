@@ -1,6 +1,6 @@
-import ./maker { Recipe }
 import ./model { Home }
 import ./reader { between, numbers }
+import ./samples
 import ./shape { Shape }
 
 fn texts(group: Str) -> List<Text> { between(group, "'>", "<") }
@@ -44,7 +44,7 @@ fn expect_panel(panel: Str, puzzle: Puzzle, division: Division) {
 }
 
 test "the key shows both divisions, with the counts of the houses in them" {
-  puzzle = reader.each_puzzle()
+  puzzle = samples.each_puzzle()
   page = draw(puzzle, 17, "how to make it again")
   reader.expect_page(page, "how to make it again")
   panels = between(page, `class="panel"`, `class="panel"`)
@@ -57,8 +57,7 @@ expect result_of(Households { purple: 0x731, gold: 0x8ce }, [0x00f, 0x0f0, 0xf00
   == "Districts won: Purple 1, Gold 1, with 1 tied"
 
 test "a tied district's row names neither party" {
-  shape = Shape { districts: 5, district_size: 4 }
-  puzzle = maker.make(Recipe { shape, rivers: 0, seed: 1 })
+  puzzle = samples.make(5, 4, rivers: 0, seed: 1)
   var tied: Lots = 0
   for party in Party.all {
     for lot in lots.list(puzzle.households.of_party(party))[..2] { tied |= lots.only(lot) }
@@ -68,8 +67,7 @@ test "a tied district's row names neither party" {
 }
 
 test "the key says why 3 to 2 with one tied doesn't win 6 districts of 6" {
-  shape = Shape { districts: 6, district_size: 6 }
-  words = reader.wording(draw(maker.make(Recipe { shape, rivers: 2, seed: 1 }), 17, ""))
+  words = reader.wording(draw(samples.make(6, 6, rivers: 2, seed: 1), 17, ""))
   expect words.has("The only way that Purple wins 4 or more")
   expect words.has("One way that Gold wins 4 or more")
   expect words.has(
@@ -78,7 +76,7 @@ test "the key says why 3 to 2 with one tied doesn't win 6 districts of 6" {
 }
 
 test "the key gives the number to win, and speaks of ties just when a district can be tied" {
-  puzzle = reader.each_puzzle()
+  puzzle = samples.each_puzzle()
   Shape { districts, district_size } = puzzle.town.shape
   to_win = [2, 3, 3, 4, 4][districts - 3]
   page = draw(puzzle, 17, "")
@@ -112,7 +110,6 @@ test "the key gives the town's level and ways" {
     (5, 2, 222, "hard", "50"),
     (5, 0, 1, "hard", "over 1,000"),
   )
-  shape = Shape { districts: side, district_size: side }
-  expect reader.wording(draw(maker.make(Recipe { shape, rivers, seed: u64(seed) }), 17, ""))
+  expect reader.wording(draw(samples.make(side, side, rivers, u64(seed)), 17, ""))
     .has("Level: {level}. The town can be cut in {ways} ways, and just one meets the goal.")
 }

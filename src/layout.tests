@@ -7,7 +7,7 @@ import ./maker { Recipe }
 import ./marks { Mark }
 import ./puzzle { Puzzle }
 import ./reader
-import ./shape { Shape }
+import ./samples
 import ./sheet
 
 const longest_recipe = "districts --districts 7 --size 7 --rivers 3 --seed 18446744073709551615"
@@ -20,7 +20,7 @@ fn pages_of(puzzle: Puzzle) -> List<Text> {
     sheet.draw(puzzle.town, puzzle.households, seed, longest_foot),
     key.draw(puzzle, seed, longest_foot),
   ]
-  for example in reader.district_of_each_result(puzzle) {
+  for example in samples.district_of_each_result(puzzle) {
     pages.push(sheet.draw(puzzle.town, puzzle.households, seed, longest_foot, example))
   }
 
@@ -34,7 +34,7 @@ fn full_page_of_answers(puzzle: Puzzle) -> Text {
 
 test "text stays inside the margins, and overlaps no map, table or other text" {
   set_time_limit(120s)
-  puzzle = reader.each_puzzle()
+  puzzle = samples.each_puzzle()
   for page in pages_of(puzzle) + [full_page_of_answers(puzzle)] {
     painted = marks.on(page)
     paper = painted[0].area
@@ -65,7 +65,7 @@ test "text stays inside the margins, and overlaps no map, table or other text" {
 
 test "the maps on a page of answers stay inside the margins, apart, and by their headings" {
   set_time_limit(120s)
-  painted = marks.on(full_page_of_answers(reader.each_puzzle()))
+  painted = marks.on(full_page_of_answers(samples.each_puzzle()))
   results = painted.filter(mark => (mark.words else "").starts_with("Districts won"))
   borders =
     painted.filter(mark => mark.tag.starts_with("rect ") and mark.tag.contains(`stroke-width="3"`))
@@ -78,8 +78,7 @@ test "the maps on a page of answers stay inside the margins, apart, and by their
 }
 
 test "the town's name is large and bold, at the top of the sheet and the key" {
-  shape = Shape { districts: 5, district_size: 5 }
-  page = each(pages_of(maker.make(Recipe { shape, rivers: 2, seed: 1 })))
+  page = each(pages_of(samples.make(5, 5, rivers: 2, seed: 1)))
   [name] = marks.on(page).filter(mark => mark.words == "Town 18446744073709551615")
     else panic("expected one name")
   expect name.area.bottom < 100.0 and name.area.bottom - name.area.top > 20.0
@@ -87,8 +86,7 @@ test "the town's name is large and bold, at the top of the sheet and the key" {
 }
 
 test "a river ends at the border of the sheet's map, for 5 districts of 6 with seed 7" {
-  puzzle =
-    maker.make(Recipe { shape: Shape { districts: 5, district_size: 6 }, rivers: 3, seed: 7 })
+  puzzle = samples.make(5, 6, rivers: 3, seed: 7)
   map = marks.on(sheet.draw(puzzle.town, puzzle.households, 17, ""))
     .filter(mark => mark.group == "map")
   water = map.first_where(mark => mark.tag.contains(`class="rivers"`)) else panic("no river")
@@ -99,7 +97,7 @@ test "a river ends at the border of the sheet's map, for 5 districts of 6 with s
 // White counts too, since what it's painted over can show at its edge.
 test "a map paints nothing outside its border, and cuts off nothing inside it" {
   set_time_limit(120s)
-  puzzle = reader.each_puzzle()
+  puzzle = samples.each_puzzle()
   for map in pages_of(puzzle).flat_map(page => reader.maps(page)) {
     painted = marks.on("<svg{map}</svg>")
     border = painted[painted.size - 1]

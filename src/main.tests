@@ -3,6 +3,7 @@
 import server/scenarios { CommandResult, read_file, run_command }
 import ./key
 import ./reader { between }
+import ./samples
 import ./sheet
 
 // Runs the real main on a simulated machine.
@@ -49,8 +50,7 @@ test "-o makes every folder in its path, and 0 is a seed like any other" with sc
 
 test "it saves the pages of the puzzle that the options name" with scenarios {
   options = "--districts 3 --size 5 --rivers 1 --seed 7"
-  puzzle =
-    maker.make(Recipe { shape: Shape { districts: 3, district_size: 5 }, rivers: 1, seed: 7 })
+  puzzle = samples.make(3, 5, rivers: 1, seed: 7)
   name = "class/town-3x5-r1-7"
   with_tool(() => {
     expect run_command("{options} --out class")

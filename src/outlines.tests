@@ -7,6 +7,7 @@ import ./model { Home }
 import ./patches
 import ./reader { between, numbers }
 import ./rivers { Corner, RiverCount, Stretch }
+import ./samples
 import ./shape { Shape }
 import ./town { Town }
 
@@ -87,7 +88,7 @@ fn expect_patches(map: Str, town: Town, division: [u64]) {
 }
 
 test "on the key, each patch covers its district alone, and crosses only at bridges" {
-  puzzle = reader.each_puzzle()
+  puzzle = samples.each_puzzle()
   [answer, opposite] = reader.maps(key.draw(puzzle, 17, "")) else panic("expected two maps")
   for (map, division) in [(answer, puzzle.answer), (opposite, puzzle.opposite)] {
     expect_patches(map, puzzle.town, division)

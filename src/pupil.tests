@@ -6,6 +6,7 @@ import ./model
 import ./puzzle { Puzzle }
 import ./reader { between, numbers }
 import ./rules { Division }
+import ./samples
 import ./sheet
 import ./town { Town }
 
@@ -70,7 +71,7 @@ fn seats(voters: Lots, division: Division) -> Int {
 
 test "a pupil who follows the sheet's words finds exactly one answer, and it's the key's" {
   set_time_limit(120s)
-  puzzle = reader.each_puzzle()
+  puzzle = samples.each_puzzle()
   reading = read_sheet(puzzle)
   found = reading.divisions_to_try(puzzle)
     .filter(division => seats(puzzle.households.purple, division) >= reading.to_win)
@@ -79,7 +80,7 @@ test "a pupil who follows the sheet's words finds exactly one answer, and it's t
 
 test "the key's ways are the divisions that the sheet's words allow" {
   set_time_limit(120s)
-  puzzle = reader.each_puzzle()
+  puzzle = samples.each_puzzle()
   if puzzle.town.shape.household_count() > most_households_searched { return }
   count = read_sheet(puzzle).divisions_to_try(puzzle).size
   stated = between(key.draw(puzzle, 17, ""), "can be cut in ", " ways")
@@ -96,7 +97,7 @@ fn fits(heading: Str, ours: Lots, theirs: Lots, division: Division) -> Bool {
 
 test "the key's headings are true as written, and give the sheet's number to win" {
   set_time_limit(120s)
-  puzzle = reader.each_puzzle()
+  puzzle = samples.each_puzzle()
   reading = read_sheet(puzzle)
   (purple, gold) = (puzzle.households.purple, puzzle.households.gold)
   [only_way, one_way] = reader.wording(key.draw(puzzle, 17, ""))

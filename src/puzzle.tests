@@ -1,6 +1,5 @@
-import ./maker { Recipe }
 import ./model
-import ./reader
+import ./samples
 import ./shape { Shape }
 
 // Each byte of these numbers is a column of a town that is three lots square.
@@ -31,14 +30,14 @@ test "a town with an empty lot is refused" { expect puzzle_with(0x02_02_03, 0x05
 test "the example is the second division's first district that isn't in the answer" {
   (districts, district_size, rivers, seed, shared) =
     each((5, 5, 2, 1, 0), (5, 5, 2, 4, 1), (5, 5, 2, 13, 2), (3, 3, 0, 1, 1), (7, 3, 3, 41, 5))
-  puzzle = maker.make(Recipe { shape: Shape { districts, district_size }, rivers, seed: u64(seed) })
+  puzzle = samples.make(districts, district_size, rivers, u64(seed))
   expect puzzle.opposite[..shared].all(district => puzzle.answer.has(district))
   expect puzzle.example() == puzzle.opposite[shared]
 }
 
 test "the example is a legal district, and no part of the answer" {
   set_time_limit(120s)
-  puzzle = reader.each_puzzle()
+  puzzle = samples.each_puzzle()
   homes = model.homes_in(puzzle.example())
   expect homes.size == puzzle.town.shape.district_size and model.is_connected(puzzle.town, homes)
   expect homes.all(home => model.all_homes(puzzle.town).has(home))

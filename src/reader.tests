@@ -1,36 +1,6 @@
-// Reads a drawn map back, so that tests judge what's on the page.
-import ./maker { Recipe }
+// Reads a drawn page or map back, so that tests judge what's on the page.
 import ./model { Home }
 import ./puzzle { Puzzle }
-import ./shape { Shape }
-
-// Every shape that has a puzzle is tried with rivers. Large towns with none are slow to make, so
-// just the default shape and one with ties are tried with each number of rivers.
-pub fn each_puzzle() -> Puzzle {
-  var recipes = List<Recipe>()
-  for districts in 3..=7 {
-    for district_size in 3..=7 {
-      shape = Shape { districts, district_size }
-      if (districts, district_size) is (5, 5) | (7, 4) {
-        for rivers in 0..=3 {
-          for seed in 1..=3 { recipes.push(Recipe { shape, rivers, seed: u64(seed) }) }
-        }
-      } else if shape.minority_size() is not none {
-        recipes.push(Recipe { shape, rivers: 3, seed: 1 })
-      }
-    }
-  }
-
-  maker.make(each(recipes))
-}
-
-// The key's divisions seldom have a tie, so these come from all of the town's districts.
-pub fn district_of_each_result(puzzle: Puzzle) -> List<u64> {
-  districts = puzzle.town.possible_districts()
-  found = districts.group_by(district => puzzle.households.winner(district)).values()
-  expect found.size == if puzzle.town.shape.allows_ties() { 3 } else { 2 }
-  found.map(group => group[0])
-}
 
 // Returns each piece of `text` that follows an `opening`, as far as the next `closing`.
 pub fn between(text: Str, opening: Str, closing: Str) -> List<Text> {

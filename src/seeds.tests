@@ -1,10 +1,9 @@
 // A printed sheet's foot is the only way to get its key again, so a recipe has to go on making the
 // town that it always has. If this test fails, mend the code, and don't write seeds.txt again.
-import ./maker { Recipe }
 import ./model
 import ./puzzle { Puzzle }
 import ./rivers { River }
-import ./shape { Shape }
+import ./samples
 
 // Each line has the districts, size, rivers and seed, and then the town that they make.
 const pinned: [u8] = embed "seeds.txt"
@@ -42,6 +41,5 @@ test "a recipe makes the town that it always has" {
   (options, some(town)) = each(pinned.utf8_lossy().lines()).cut_text(" = ") else panic("no town")
   numbers = options.words().map(word => word.to_u64() else panic("not a number"))
   [districts, size, rivers, seed] = numbers else panic("not a recipe")
-  shape = Shape { districts: Int(districts), district_size: Int(size) }
-  expect describe(maker.make(Recipe { shape, rivers: Int(rivers), seed })) == town
+  expect describe(samples.make(Int(districts), Int(size), Int(rivers), seed)) == town
 }

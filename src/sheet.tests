@@ -1,12 +1,12 @@
 import random
 import ./lots
-import ./maker { Recipe }
 import ./model { Home }
 import ./reader { between, numbers }
+import ./samples
 import ./shape { Shape }
 
 test "the sheet shows the puzzle's town" {
-  puzzle = reader.each_puzzle()
+  puzzle = samples.each_puzzle()
   page = draw(puzzle.town, puzzle.households, 17, "how to make it again")
   reader.expect_page(page, "how to make it again")
   [map] = reader.maps(page) else panic("expected one map")
@@ -16,7 +16,7 @@ test "the sheet shows the puzzle's town" {
 
 // These are the rules that model.tests solves by. If their meaning changes, so must the puzzles.
 test "the sheet states its goal and the rules that it was solved by, and nothing else" {
-  puzzle = reader.each_puzzle()
+  puzzle = samples.each_puzzle()
   Shape { districts, district_size } = puzzle.town.shape
   purple = model.homes_in(puzzle.households.purple).size
   var expected: List<Text> = [
@@ -47,8 +47,7 @@ test "the sheet states its goal and the rules that it was solved by, and nothing
 }
 
 test "in the legend, each party's name stands just right of its own house" {
-  shape = Shape { districts: 7, district_size: 4 }
-  puzzle = maker.make(Recipe { shape, rivers: 2, seed: 1 })
+  puzzle = samples.make(7, 4, rivers: 2, seed: 1)
   page = draw(puzzle.town, puzzle.households, 17, "")
   below_map = page.cut_text(reader.maps(page)[0]).1 else panic("no map")
   (party, label) = each(("purple", "Purple: 13 households"), ("gold", "Gold: 15 households"))
@@ -69,7 +68,7 @@ fn without_house_places(page: Str) -> Text {
 
 // Moving the households changes the answer or leaves none, so a hint at it would change too.
 test "the sheet shows no part of the answer" {
-  puzzle = reader.each_puzzle()
+  puzzle = samples.each_puzzle()
   all_lots = puzzle.town.shape.all_lots()
   var rng = random.new(1), purple: u64 = 0
   for lot in rng.sample(lots.list(all_lots), puzzle.households.purple.count_ones()) {
@@ -83,8 +82,7 @@ test "the sheet shows no part of the answer" {
 }
 
 test "the sheet allows the river that runs through district E of seed 1's answer" {
-  shape = Shape { districts: 5, district_size: 5 }
-  puzzle = maker.make(Recipe { shape, rivers: 2, seed: 1 })
+  puzzle = samples.make(5, 5, rivers: 2, seed: 1)
   (west, east) = (Home { x: 3, y: 4 }, Home { x: 4, y: 4 })
   district = model.homes_in(puzzle.answer[4])
   expect district.has(west) and district.has(east) and not model.can_step(puzzle.town, west, east)
@@ -94,8 +92,7 @@ test "the sheet allows the river that runs through district E of seed 1's answer
 }
 
 test "it says so too when the answer has no river inside a district, so that's no hint" {
-  shape = Shape { districts: 5, district_size: 5 }
-  puzzle = maker.make(Recipe { shape, rivers: 1, seed: 1 })
+  puzzle = samples.make(5, 5, rivers: 1, seed: 1)
   expect not puzzle.answer.any(
     district => model.has_river_inside(puzzle.town, model.homes_in(district))
   )
@@ -104,7 +101,7 @@ test "it says so too when the answer has no river inside a district, so that's n
 
 test "an example is pale gray, over the ground and under the water, bridges and houses" {
   set_time_limit(120s)
-  puzzle = reader.each_puzzle()
+  puzzle = samples.each_puzzle()
   page = draw(puzzle.town, puzzle.households, 17, "how to make it again", puzzle.example())
   reader.expect_page(page, "how to make it again")
   [map] = reader.maps(page) else panic("expected one map")
@@ -121,10 +118,10 @@ test "an example is pale gray, over the ground and under the water, bridges and 
 
 test "an example adds its counts and result after the rules, and then says to leave it" {
   set_time_limit(120s)
-  puzzle = reader.each_puzzle()
+  puzzle = samples.each_puzzle()
   plain = reader.wording(draw(puzzle.town, puzzle.households, 17, ""))
   last_rule = plain.find_last_where(line => line.starts_with("•")) else panic("no rules")
-  for district in reader.district_of_each_result(puzzle) {
+  for district in samples.district_of_each_result(puzzle) {
     page = draw(puzzle.town, puzzle.households, 17, "", district)
     (gray, voters) = (reader.gray_homes(page), model.homes_in(puzzle.households.purple))
     purple = gray.count(home => voters.has(home))
