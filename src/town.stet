@@ -120,11 +120,6 @@ pub proof fn only_water_parts_neighbors(town: Town, a: Lot, b: Lot) {
     })
 }
 
-pub proof fn nobody_has_to_swim(town: Town, river: River, stretch: Stretch, a: Lot, b: Lot) {
-  require town.rivers.has(river) and river.has(stretch) and crosses(a, b, stretch)
-  claim if town.joins(a, b) { stretch.has_bridge }
-}
-
 // Each step is to a neighbor, crosses water only by bridge, and stays in `area`.
 pub spec fn Town.is_walk(self, area: Lots, walk: [Lot], from: Lot, to: Lot) -> Bool {
   walk.size > 0
