@@ -81,7 +81,8 @@ test "a size that no smaller party can win is refused as that, whatever the leve
   expect choose(square(4, each(0, 2), 1, each(Level.all), 1)) fails :minority_cannot_win
 }
 
-// The ticket's rules, with the ways counted and the answers compared by the slow model.
+// This follows README.md's rules for skipping a seed, with the ways counted and the answers
+// compared by the slow model.
 test "it takes the seeds that the model takes" (seed: u32, level: Level?) {
   set_time_limit(120s)
   start = samples.recipe(5, 3, rivers: 1, seed: seed)

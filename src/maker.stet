@@ -8,11 +8,17 @@ import ./search { Catalog }
 import ./shape { Shape }
 import ./town { Town }
 
+// Don't tune these three. A printed sheet gets its key by making its town again from the seed, and
+// the first two decide which town that is. The third decides which seeds make none, and so which
+// ones a set skips. seeds.tests and class_set.tests pin the results.
+
 // Towns with at least this many winning divisions are all treated as equally far from a puzzle.
 const most_wins_counted = 200
 
 // A map is dropped after this many swaps in a row that bring it no closer.
 const patience = 200
+
+// A seed is given up on after this many maps.
 const most_maps_tried = 1000
 
 // The same recipe always makes the same puzzle.

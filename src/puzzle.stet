@@ -101,6 +101,9 @@ spec fn is_as_fair_as(
 // Returns none unless Purple is smaller and wins just one division, and Gold wins another.
 pub fn Puzzle.of(catalog: Catalog, households: Households) -> Puzzle? {
   claim if result is some(made) { made.town == catalog.town and made.households == households }
+
+  // The 20,000 is written out on purpose, so that a slip in `opposites_compared` can't change the
+  // claim along with the code.
   claim if result is some(made) {
     every other in catalog.divisions_won_by(:gold, households, 20_000) {
       is_as_fair_as(made.town.shape, households, made.opposite, other)

@@ -11,6 +11,8 @@ pub type Level = easy | medium | hard
 
 pub spec data Listing { divisions: List<Division> }
 
+// The 1,000 is written out on purpose, so that a slip in `most_counted` can't change the claims
+// along with the code.
 pub spec fn Ways.is_shown_by(self, town: Town, listed: [Division]) -> Bool {
   rules.are_different_divisions(town, listed) and match self {
     :exactly(count) =>
